@@ -1,0 +1,60 @@
+// What's known about one batch of saved seed. A label and a record are two ways to write it down.
+import unicode
+import ./distance { Distance }
+
+pub data Lot {
+  crop: Name,
+  variety: Name,
+  year: Year,
+  pollen: List<Source>,  // It's empty if no source was recorded.
+  method: Name,
+  distance: Distance?,
+  is_claimed_pure: Bool,
+}
+
+pub type Source = known(SourceName) | possible(SourceName) | unknown
+
+pub type Year = Int where 1000 <= it <= 9999
+
+pub type Name = Text where is_name(it)
+
+// Refusing these marks stops "Acorn?" or "Acorn; possible Delicata" from passing for the name of
+// one known source.
+pub type SourceName = Text where is_name(it), not it.has(','), not it.has(';'), not it.has('?')
+
+fn is_name(text: Str) -> Bool {
+  not text.is_empty()
+    and text.trim() == text
+    and not text.has('|')
+    and not unicode.trim(text).is_empty()
+    and not text.char_list().any(char => char.is_unsafe_to_print())
+}
+
+// The parts of a lot, in the order that labels and records give them.
+pub table Field | heading: Str {
+  crop          | "Crop"
+  variety       | "Variety"
+  year          | "Harvest year"
+  pollen        | "Pollen"
+  method        | "Isolation"
+  distance      | "Distance"
+  purity        | "Purity"
+}
+
+// The text in this field doesn't follow the notation.
+pub data BadField { field: Field }
+
+pub fn read_name(text: Str, field: Field) -> Name { Name.of(text) else fail BadField { field } }
+
+pub fn read_source_name(text: Str) -> SourceName {
+  SourceName.of(text) else fail BadField { field: :pollen }
+}
+
+pub fn read_year(text: Str) -> Year {
+  number = text.parse_digits(10) else fail BadField { field: :year }
+  Year.of(number) else fail BadField { field: :year }
+}
+
+pub fn read_distance(text: Str) -> Distance {
+  Distance.read(text) else fail BadField { field: :distance }
+}
