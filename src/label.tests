@@ -1,0 +1,59 @@
+const doubtful = "squash|Delicata|2026|+Delicata,?Acorn,??|distance|200m|-"
+
+test "the notation, worked by hand" {
+  squash = Lot {
+    crop: "squash",
+    variety: "Delicata",
+    year: 2026,
+    pollen: [:known("Delicata"), :possible("Acorn"), :unknown],
+    method: "distance",
+    distance: Distance { amount: 200, unit: :meters },
+    is_claimed_pure: false,
+  }
+
+  expect write(squash) == doubtful
+  expect read(doubtful) == squash
+
+  bagged = Lot { ..squash, pollen: [], method: "bag", distance: none, is_claimed_pure: true }
+  expect write(bagged) == "squash|Delicata|2026|-|bag|-|pure"
+  expect read("squash|Delicata|2026|-|bag|-|pure") == bagged
+}
+
+test "every lot reads back" (written: Lot) { expect read(write(written)) == written }
+
+test "spaces around fields and sources are ignored" {
+  spaced = " squash | Delicata | 2026 | + Delicata, ?Acorn , ?? | distance | 200 m | - "
+  expect write(read(spaced)) == doubtful
+}
+
+test "repeated and conflicting sources are kept as they are" {
+  label = "kale|Lacinato|2025|??,?A,+A,?A,??,?+B,+-,+unknown|none|-|-"
+  expect write(read(label)) == label
+}
+
+test "a label that's cut short is malformed" {
+  label = each(doubtful, "tomato|Brandywine|2026|-|bag|-|pure")
+  expect read(label[..each(0..label.size)]) fails _
+}
+
+test "a label that loses one mark of doubt is malformed" {
+  for at, byte in doubtful.bytes {
+    if byte != '?' { continue }
+    expect read(doubtful[..at] + doubtful[at + 1..]) fails BadField { field: :pollen }
+  }
+}
+
+test "a source needs a mark and a name" {
+  pollen = each("", "Acorn", "?", "+", "???", "+Acorn?", "+?Acorn", "+A,", "+A,-", "+A;?B", "+A ?B")
+  expect read("squash|Delicata|2026|{pollen}|bag|-|-") fails BadField { field: :pollen }
+}
+
+test "the faulty field is named" {
+  expect read("|b|2026|-|c|-|-") fails BadField { field: :crop }
+  expect read("a||2026|-|c|-|-") fails BadField { field: :variety }
+  expect read("a|b|26|-|c|-|-") fails BadField { field: :year }
+  expect read("a|b|2026|-||-|-") fails BadField { field: :method }
+  expect read("a|b|2026|-|c|800|-") fails BadField { field: :distance }
+  expect read("a|b|2026|-|c|-|pure?") fails BadField { field: :purity }
+  expect read("a|b|2026|-|c|-|-|") fails WrongFieldCount { found: 8 }
+}
