@@ -1,0 +1,81 @@
+const doubtful: List<Text> = [
+  "Crop: squash",
+  "Variety: Delicata",
+  "Harvest year: 2026",
+  "Pollen: known Delicata, possible Table Queen, unknown",
+  "Isolation: distance",
+  "Distance: 200 m",
+  "Purity: not claimed",
+]
+
+fn with_line(at: Size, line: Str) -> List<Text> {
+  var lines = doubtful
+  lines[at] = line
+  lines
+}
+
+test "the format, worked by hand" {
+  squash = Lot {
+    crop: "squash",
+    variety: "Delicata",
+    year: 2026,
+    pollen: [:known("Delicata"), :possible("Table Queen"), :unknown],
+    method: "distance",
+    distance: Distance { amount: 200, unit: :meters },
+    is_claimed_pure: false,
+  }
+
+  expect write(squash) == doubtful
+  expect read(doubtful) == squash
+
+  bagged = Lot { ..squash, pollen: [], method: "bag", distance: none, is_claimed_pure: true }
+  expect write(bagged)[3..].join("\n")
+    == "Pollen: none recorded\nIsolation: bag\nDistance: not recorded\nPurity: claimed"
+}
+
+test "every lot reads back" (written: Lot) { expect read(write(written)) == written }
+
+test "the order of lines, the case of headings and spare spaces don't matter" {
+  expect read(doubtful.reversed()) == read(doubtful)
+  expect read(with_line(2, "  harvest YEAR :2026 ")) == read(doubtful)
+  expect read(with_line(3, "Pollen:known  Delicata ,possible Table Queen,unknown"))
+    == read(doubtful)
+}
+
+test "a name may have a colon" {
+  expect read(with_line(1, "Variety: Crop: No. 5")).variety == "Crop: No. 5"
+}
+
+test "every line is needed, just once" {
+  field = each(Field.all)
+  at = Int(field)
+  expect read(doubtful[..at] + doubtful[at + 1..]) fails BadLayout.missing(field)
+  expect read(doubtful + [doubtful[at]]) fails BadLayout.repeated(7, field)
+}
+
+test "a line that isn't understood is never skipped" {
+  line = each("Polen: unknown", "possible Acorn", "Pollen", ": x")
+  expect read(doubtful + [line]) fails BadLayout.unknown_heading(7)
+}
+
+test "a source has to say how certain it is" {
+  pollen = each(
+    "",
+    "Acorn",
+    "known",
+    "maybe Acorn",
+    "unknown Acorn",
+    "known Acorn?",
+    "known Acorn,",
+    "known Acorn, Delicata",
+    "known Acorn; possible Delicata",
+    "none recorded, unknown",
+  )
+
+  expect read(with_line(3, "Pollen: {pollen}")) fails BadField { field: :pollen }
+}
+
+test "no value may be blank or hold a label's separator" {
+  field = each(Field.all)
+  expect read(with_line(Int(field), "{field.heading}: {each("", "a|b")}")) fails BadField { field }
+}
