@@ -1,0 +1,107 @@
+// Puts each kind of problem into words.
+import printf
+import unicode
+import ./convert { Refusal }
+import ./isolation
+import ./lot { Field, Lot }
+import ./purity { Shortfall }
+import ./record { BadLayout }
+
+// ## Refused claims
+
+pub fn refusal(refused: Refusal) -> Text {
+  lot = refused.lot
+  var message = "purity claim refused for {lot.crop} \"{lot.variety}\", {lot.year}"
+  for shortfall in refused.shortfalls { message.add("\n  - {what_is_lacking(lot, shortfall)}") }
+  message
+}
+
+fn what_is_lacking(lot: Lot, shortfall: Shortfall) -> Text {
+  match shortfall {
+    :crop_not_covered => "the table doesn't cover the crop \"{lot.crop}\""
+    :method_not_covered(covered) => {
+      others = covered.map(method => "\"{method}\"").join(", ")
+      "the table doesn't cover the method \"{lot.method}\" for {lot.crop}, only {others}"
+    }
+    :no_distance(needed) =>
+      "\"{lot.method}\" needs at least {needed.readable()}, but no distance is recorded"
+    :too_close(recorded, needed) =>
+      "\"{lot.method}\" needs at least {needed.readable()}, but the lot had {recorded.readable()}"
+    :foreign_pollen(:known(name)) => "\"{name}\" is a known pollen source, and another variety"
+    :foreign_pollen(:possible(name)) =>
+      "\"{name}\" is a possible pollen source, and another variety"
+    :foreign_pollen(:unknown) => "a pollen source is unknown, so it may be another variety"
+  }
+}
+
+// ## Malformed labels and records
+
+const a_name = "a name, with no | or control characters"
+const a_year = "four digits, such as 2026"
+const source_names = "with no , ; ? or | in a name"
+
+table expected_in_label(field: Field) -> Text {
+  :crop or :variety or :method => a_name
+  :year                        => a_year
+  :pollen                      => "- or a list like +Known,?Possible,?? {source_names}"
+  :distance                    => "- or a whole number of m or ft, such as 800m"
+  :purity                      => "pure or -"
+}
+
+table expected_in_record(field: Field) -> Text {
+  :crop or :variety or :method => a_name
+  :year                        => a_year
+  :pollen                      => "\"none recorded\" or a list like {example_sources} {source_names}"
+  :distance                    => "\"not recorded\" or a whole number of m or ft, such as 800 m"
+  :purity                      => "\"claimed\" or \"not claimed\""
+}
+
+const example_sources = `"known Acorn, possible Delicata, unknown"`
+
+pub fn wrong_field_count(label: Str, found: Size) -> Text {
+  "malformed label: it has {found.with_noun("field", "fields")}, but needs these 7: "
+    + "crop|variety|year|pollen|isolation|distance|purity\n{quoted(label)}"
+}
+
+// The label has to have all of its fields.
+pub fn bad_label_field(label: Str, field: Field) -> Text {
+  widths = printf.replace_control_chars(label).split('|').map(text => unicode.display_width(text))
+  indent = " ".repeat(widths[..Int(field)].sum(width => width + 1))
+  underline = "^".repeat(max(widths[Int(field)], 1))
+  "malformed label: {field.heading} should be {expected_in_label(field)}\n"
+    + "{quoted(label)}\n{quoted(indent + underline)}"
+}
+
+pub fn bad_record_field(line: Str, field: Field) -> Text {
+  "malformed record: {field.heading} should be {expected_in_record(field)}\n{quoted(line)}"
+}
+
+pub fn bad_layout(lines: [Text], problem: BadLayout) -> Text {
+  match problem {
+    :unknown_heading(at) => {
+      headings = Field.all.map(field => "{field.heading}:").join(" ")
+      "malformed record: each line should begin with one of {headings}\n{quoted(lines[at])}"
+    }
+    :repeated(at, field) =>
+      "malformed record: {field.heading} is given twice (a blank line separates records)\n"
+        + quoted(lines[at])
+    :missing(field) => "malformed record: it has no \"{field.heading}:\" line"
+  }
+}
+
+// Shows the user's own text, indented below a message.
+fn quoted(line: Str) -> Text { "  {printf.replace_control_chars(line)}" }
+
+// ## Malformed tables
+
+pub fn bad_table(problem: isolation.Problem) -> Text {
+  reason: Text = match problem {
+    :not_csv(kind) => "{kind.message()}"
+    :bad_header => "the first line should be crop,method,min_distance"
+    :bad_name => "the crop and the method should each be {a_name}"
+    :bad_minimum => "min_distance should be \"any\" or a whole number of m or ft, such as 800 m"
+    :repeated => "an earlier row has the same crop and method"
+  }
+
+  "malformed table: {reason}"
+}

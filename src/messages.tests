@@ -1,0 +1,47 @@
+import ./distance { Distance }
+import ./label
+
+fn lacking(shortfall: Shortfall) -> Text {
+  what_is_lacking(label.read("squash|Delicata|2026|-|hedge|-|pure"), shortfall)
+}
+
+test "a refusal names the lot, and gives each reason a line" {
+  okra = label.read("okra|Burgundy|2025|??|bag|-|pure")
+  expect refusal(Refusal { lot: okra, shortfalls: [:crop_not_covered, :foreign_pollen(:unknown)] })
+    == """
+      purity claim refused for okra "Burgundy", 2025
+        - the table doesn't cover the crop "okra"
+        - a pollen source is unknown, so it may be another variety
+      """
+}
+
+test "each reason says what was needed" {
+  needed = Distance { amount: 800, unit: :meters }
+  expect lacking(:method_not_covered(["bag", "distance"]))
+    == `the table doesn't cover the method "hedge" for squash, only "bag", "distance"`
+  expect lacking(:no_distance(needed))
+    == `"hedge" needs at least 800 m, but no distance is recorded`
+  expect lacking(:too_close(Distance { amount: 900, unit: :feet }, needed))
+    == `"hedge" needs at least 800 m, but the lot had 900 ft`
+  expect lacking(:foreign_pollen(:known("Acorn")))
+    == `"Acorn" is a known pollen source, and another variety`
+  expect lacking(:foreign_pollen(:possible("Acorn")))
+    == `"Acorn" is a possible pollen source, and another variety`
+}
+
+test "the faulty field is underlined, even after accents and wide characters" {
+  expect bad_label_field("mâche|聖護院|26|-|bag|-|-", :year) == """
+    malformed label: Harvest year should be four digits, such as 2026
+      mâche|聖護院|26|-|bag|-|-
+                   ^^
+    """
+}
+
+test "an empty field is still pointed at" {
+  expect bad_label_field("a|b|2026|-|c|-|", :purity).lines()[1..]
+    == ["  a|b|2026|-|c|-|", "                 ^"]
+}
+
+test "control characters aren't echoed" {
+  expect bad_record_field("Crop: \u{1b}[31m", :crop).lines()[1] == "  Crop: \u{fffd}[31m"
+}
