@@ -36,6 +36,8 @@ fn what_is_lacking(lot: Lot, shortfall: Shortfall) -> Text {
 
 // ## Malformed labels and records
 
+pub const not_utf8 = "this line isn't UTF-8 text"
+
 const a_name = "a name, with no | or control characters"
 const a_year = "four digits, such as 2026"
 const source_names = "with no , ; ? or | in a name"
