@@ -14,6 +14,23 @@ pub type Shortfall =
 
 // Returns everything that stands against the lot's claim, which is nothing if it makes no claim.
 pub fn shortfalls(rules: Table, lot: Lot) -> List<Shortfall> {
+  // A claim is refused exactly when the record doesn't support it.
+  claim result.is_empty() == is_honest(rules, lot)
+
+  // Every source that stands against the claim is named, and so is a lack of isolation.
+  claim if lot.is_claimed_pure {
+    every source in lot.pollen {
+      result.has(:foreign_pollen(source)) == not is_own_variety(lot, source)
+    }
+  }
+
+  claim if lot.is_claimed_pure and not is_isolated(rules, lot) {
+    result.size > 0 and result[0] is not :foreign_pollen(_)
+  }
+
+  // Each reason that's given is true.
+  claim every shortfall in result { is_true(rules, lot, shortfall) }
+
   if not lot.is_claimed_pure { return [] }
 
   variety = unicode.name_key(lot.variety)
@@ -38,5 +55,53 @@ fn is_foreign(source: Source, variety_key: Str) -> Bool {
   match source {
     :known(name) | :possible(name) => unicode.name_key(name) != variety_key
     :unknown => true
+  }
+}
+
+// ## The rule in the spec's terms, for the proofs
+
+// The lot makes no claim, or one that its record supports.
+pub spec fn is_honest(rules: Table, lot: Lot) -> Bool {
+  not lot.is_claimed_pure
+    or (is_isolated(rules, lot) and every source in lot.pollen { is_own_variety(lot, source) })
+}
+
+spec fn is_isolated(rules: Table, lot: Lot) -> Bool {
+  match row_for(rules, lot) {
+    none => false
+    some(:any_distance) => true
+    some(:at_least(needed)) =>
+      lot.distance is some(recorded) and microns(recorded) >= microns(needed)
+  }
+}
+
+spec fn row_for(rules: Table, lot: Lot) -> isolation.Minimum? {
+  (try rules.crops.get(unicode.name_key(lot.crop))).get(unicode.name_key(lot.method))
+}
+
+spec fn microns(distance: Distance) -> Int {
+  match distance.unit {
+    :meters => distance.amount * 1_000_000
+    :feet => distance.amount * 12 * 25_400
+  }
+}
+
+spec fn is_own_variety(lot: Lot, source: Source) -> Bool {
+  match source {
+    :known(name) | :possible(name) => unicode.name_key(name) == unicode.name_key(lot.variety)
+    :unknown => false
+  }
+}
+
+spec fn is_true(rules: Table, lot: Lot, shortfall: Shortfall) -> Bool {
+  has_crop = rules.crops.has(unicode.name_key(lot.crop))
+  match shortfall {
+    :crop_not_covered => not has_crop
+    :method_not_covered(_) => has_crop and row_for(rules, lot) is none
+    :no_distance(needed) => row_for(rules, lot) == :at_least(needed) and lot.distance is none
+    :too_close(recorded, needed) => row_for(rules, lot) == :at_least(needed)
+      and lot.distance == recorded
+      and microns(recorded) < microns(needed)
+    :foreign_pollen(source) => lot.pollen.has(source) and not is_own_variety(lot, source)
   }
 }
