@@ -11,18 +11,46 @@ pub data Distance { amount: Amount, unit: Unit }
 
 // Reads "800m" or "800 m".
 pub fn Distance.read(text: Str) -> Distance? {
+  claim every distance: Distance {
+    if text == compact_text(distance) or text == readable_text(distance) { result == distance }
+  }
+
   if text.strip_suffix(Unit.meters.symbol) is some(number) { return measured(number, :meters) }
   measured(try text.strip_suffix(Unit.feet.symbol), :feet)
 }
 
 fn measured(number: Str, unit: Unit) -> Distance? {
+  claim every amount: Amount {
+    if number == decimal(amount) or number == decimal(amount) + " " {
+      result == Distance { amount, unit }
+    }
+  }
+
   Distance { amount: try number.trim_suffix(" ").parse_digits(10), unit }
 }
 
-pub fn Distance.compact(self) -> Text { "{@amount}{@unit.symbol}" }
+pub fn Distance.compact(self) -> Text {
+  claim result == compact_text(self)
 
-pub fn Distance.readable(self) -> Text { "{@amount} {@unit.symbol}" }
+  "{@amount}{@unit.symbol}"
+}
+
+pub fn Distance.readable(self) -> Text {
+  claim result == readable_text(self)
+
+  "{@amount} {@unit.symbol}"
+}
 
 pub fn Distance.is_at_least(self, other: Distance) -> Bool { @length() >= other.length() }
 
 fn Distance.length(self) -> i128 { i128(@amount) * i128(@unit.tenths_of_mm) }
+
+// ## The two spellings, for the proofs
+
+pub spec fn compact_text(distance: Distance) -> [u8] {
+  decimal(distance.amount) + distance.unit.symbol
+}
+
+pub spec fn readable_text(distance: Distance) -> [u8] {
+  decimal(distance.amount) + " " + distance.unit.symbol
+}

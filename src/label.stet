@@ -4,12 +4,15 @@
 //
 // Every field has to be there, and every source has a mark. So if a label is cut short or loses a
 // "?", it becomes malformed, and not more certain.
-import ./distance { Distance }
+import ./distance { Distance, compact_text }
 import ./lot { BadField, Field, Lot, Source }
+import ./separated { is_item, joins_into_item, splits_back }
 
 pub data WrongFieldCount { found: Size }
 
 pub fn write(lot: Lot) -> Text {
+  claim result == label_text(lot)
+
   pollen = write_pollen(lot.pollen)
   distance = write_distance(lot.distance)
   purity = if lot.is_claimed_pure { "pure" } else { "-" }
@@ -17,6 +20,12 @@ pub fn write(lot: Lot) -> Text {
 }
 
 pub fn read(label: Str) -> Lot {
+  claim every written: Lot {
+    if label == label_text(written) { succeeds and result == written }
+  }
+
+  prove every written: Lot { has_its_fields(written) } by { splits_into_fields(written) }
+
   fields = label.split('|').list()
   if fields.size != 7 { fail WrongFieldCount { found: fields.size } }
 
@@ -32,15 +41,25 @@ pub fn read(label: Str) -> Lot {
 }
 
 fn write_pollen(pollen: [Source]) -> Text {
+  claim result == pollen_text(pollen)
+
   if pollen.is_empty() { "-" } else { pollen.map(write_source).join(",") }
 }
 
 fn read_pollen(text: Str) -> List<Source> {
+  claim every pollen: List<Source> {
+    if text == pollen_text(pollen) { succeeds and result == pollen }
+  }
+
+  prove every pollen: List<Source> { has_its_sources(pollen) } by { splits_into_sources(pollen) }
+
   if text == "-" { return [] }
   text.split(',').list().map(item => read_source(item.trim()))
 }
 
 fn write_source(source: Source) -> Text {
+  claim result == source_text(source)
+
   match source {
     :known(name) => "+{name}"
     :possible(name) => "?{name}"
@@ -49,6 +68,10 @@ fn write_source(source: Source) -> Text {
 }
 
 fn read_source(text: Str) -> Source {
+  claim every source: Source {
+    if text == source_text(source) { succeeds and result == source }
+  }
+
   if text == "??" { return :unknown }
   if text.strip_prefix("+") is some(name) { return :known(lot.read_source_name(name.trim())) }
   if text.strip_prefix("?") is some(name) { return :possible(lot.read_source_name(name.trim())) }
@@ -56,10 +79,16 @@ fn read_source(text: Str) -> Source {
 }
 
 fn write_distance(distance: Distance?) -> Text {
+  claim result == distance_text(distance)
+
   if distance is some(recorded) { recorded.compact() } else { "-" }
 }
 
 fn read_distance(text: Str) -> Distance? {
+  claim every distance: Distance? {
+    if text == distance_text(distance) { succeeds and result == distance }
+  }
+
   if text == "-" { none } else { lot.read_distance(text) }
 }
 
@@ -68,5 +97,81 @@ fn read_purity(text: Str) -> Bool {
     "pure" => true
     "-" => false
     else => fail BadField { field: :purity }
+  }
+}
+
+// ## The notation, for the proofs
+
+// Reading a label gives back the lot that it was written from, with every source as it was.
+pub proof fn reads_back(lot: Lot) { claim read(write(lot)) == lot }
+
+pub spec fn label_text(lot: Lot) -> [u8] { field_texts(lot).join("|") }
+
+spec fn field_texts(lot: Lot) -> [[u8]] {
+  [
+    lot.crop.bytes,
+    lot.variety.bytes,
+    decimal(lot.year),
+    pollen_text(lot.pollen),
+    lot.method.bytes,
+    distance_text(lot.distance),
+    purity_text(lot),
+  ]
+}
+
+spec fn pollen_text(pollen: [Source]) -> [u8] {
+  if pollen.is_empty() { "-" } else { pollen.map(source_text).join(",") }
+}
+
+spec fn source_text(source: Source) -> [u8] {
+  match source {
+    :known(name) => "+" + name
+    :possible(name) => "?" + name
+    :unknown => "??"
+  }
+}
+
+spec fn distance_text(distance: Distance?) -> [u8] {
+  if distance is some(recorded) { compact_text(recorded) } else { "-" }
+}
+
+spec fn purity_text(lot: Lot) -> [u8] {
+  if lot.is_claimed_pure { "pure" } else { "-" }
+}
+
+spec fn has_its_fields(lot: Lot) -> Bool {
+  fields = label_text(lot).parts('|')
+  fields.size == 7 and every i in 0..7 { fields[i].trim() == field_texts(lot)[i] }
+}
+
+proof fn splits_into_fields(lot: Lot) {
+  claim has_its_fields(lot)
+
+  splits_into_sources(lot.pollen)
+  prove is_item(lot.crop, '|') and is_item(lot.variety, '|') and is_item(lot.method, '|')
+  prove is_item(decimal(lot.year), '|')
+  prove is_item(distance_text(lot.distance), '|')
+  splits_back(field_texts(lot), '|', "")
+}
+
+spec fn has_its_sources(pollen: [Source]) -> Bool {
+  text = pollen_text(pollen)
+  items = text.parts(',')
+  pollen.is_empty()
+    or (text != "-"
+      and items.size == pollen.size
+      and every i, source in pollen { items[i].trim() == source_text(source) })
+}
+
+proof fn splits_into_sources(pollen: [Source]) {
+  claim has_its_sources(pollen) and is_item(pollen_text(pollen), '|')
+
+  if pollen.size > 0 {
+    prove every source in pollen {
+      is_item(source_text(source), ',') and is_item(source_text(source), '|')
+    }
+
+    splits_back(pollen.map(source_text), ',', "")
+    joins_into_item(pollen.map(source_text), ",", '|')
   }
 }

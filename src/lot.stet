@@ -44,13 +44,27 @@ pub table Field | heading: Str {
 // The text in this field doesn't follow the notation.
 pub data BadField { field: Field }
 
-pub fn read_name(text: Str, field: Field) -> Name { Name.of(text) else fail BadField { field } }
+pub fn read_name(text: Str, field: Field) -> Name {
+  claim every name: Name {
+    if text == name { succeeds and result == name }
+  }
+
+  Name.of(text) else fail BadField { field }
+}
 
 pub fn read_source_name(text: Str) -> SourceName {
+  claim every name: SourceName {
+    if text == name { succeeds and result == name }
+  }
+
   SourceName.of(text) else fail BadField { field: :pollen }
 }
 
 pub fn read_year(text: Str) -> Year {
+  claim every year: Year {
+    if text == decimal(year) { succeeds and result == year }
+  }
+
   number = text.parse_digits(10) else fail BadField { field: :year }
   Year.of(number) else fail BadField { field: :year }
 }

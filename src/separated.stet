@@ -1,0 +1,49 @@
+// Lemmas about values that are joined by a separator, and later split and trimmed.
+
+// Not empty, and with no whitespace at either end.
+pub spec fn is_trimmed(text: [u8]) -> Bool {
+  text.size > 0 and not is_whitespace(text[0]) and not is_whitespace(text[text.size - 1])
+}
+
+spec fn is_whitespace(byte: u8) -> Bool { byte is ' ' | '\t' | '\n' | '\r' | 12 }
+
+// Splitting and trimming leave this value as it is.
+pub spec fn is_item(text: [u8], separator: u8) -> Bool {
+  is_trimmed(text) and not text.has(separator)
+}
+
+pub proof fn trims_back(text: [u8]) {
+  require is_trimmed(text)
+
+  claim text.trim() == text and (" " + text).trim() == text
+}
+
+pub proof fn splits_back(items: [[u8]], separator: u8, gap: [u8]) {
+  require items.size > 0, every item in items { is_item(item, separator) }
+  require separator != ' ', gap == "" or gap == " "
+  decreases items.size
+
+  spec parts = items.join([separator] + gap).parts(separator)
+  claim parts.size == items.size and every i in 0..items.size { parts[i].trim() == items[i] }
+
+  last = items[items.size - 1]
+  trims_back(last)
+  if items.size == 1 {
+    parts_one(last, separator)
+  } else {
+    earlier = items[..items.size - 1]
+    splits_back(earlier, separator, gap)
+    parts_join(earlier.join([separator] + gap), separator, gap + last)
+  }
+}
+
+// A list can itself be an item, under another separator.
+pub proof fn joins_into_item(items: [[u8]], between: [u8], separator: u8) {
+  require items.size > 0, every item in items { is_item(item, separator) }
+  require not between.has(separator)
+  decreases items.size
+
+  claim is_item(items.join(between), separator) and items.join(between)[0] == items[0][0]
+
+  if items.size > 1 { joins_into_item(items[..items.size - 1], between, separator) }
+}
