@@ -9,13 +9,16 @@
 //     Purity: not claimed
 //
 // No line has a default, so a line that's been lost can't be mistaken for "nothing to report".
-import ./distance { Distance }
+import ./distance { Distance, readable_text }
 import ./lot { BadField, Field, Lot, Source }
+import ./separated { is_item, is_trimmed, joins_into_item, splits_back, trims_back }
 
 // `at` is a line's position in the record, from 0.
 pub type BadLayout = unknown_heading(at: Size) | repeated(at: Size, field: Field) | missing(Field)
 
 pub fn write(lot: Lot) -> List<Text> {
+  claim is_record_of(result, lot)
+
   [
     write_line(:crop, lot.crop),
     write_line(:variety, lot.variety),
@@ -29,6 +32,16 @@ pub fn write(lot: Lot) -> List<Text> {
 
 // The lines may come in any order.
 pub fn read(lines: [Text]) -> Lot {
+  claim every written: Lot {
+    if is_record_of(lines, written) { succeeds and result == written }
+  }
+
+  prove every written: Lot {
+    if is_record_of(lines, written) { is_in_order(lines) }
+  } by {
+    has_its_lines(lines, written)
+  }
+
   check_headings(lines)
 
   Lot {
@@ -44,17 +57,29 @@ pub fn read(lines: [Text]) -> Lot {
 
 // Returns the position of the first line that gives this field.
 pub fn find_line(lines: [Text], field: Field) -> Size? {
+  claim if is_in_order(lines) { result == Int(field) }
+
   lines.find_where(line => field_of(line) == field)
 }
 
-fn write_line(field: Field, value: Str) -> Text { "{field.heading}: {value}" }
+fn write_line(field: Field, value: Str) -> Text {
+  claim result == line_text(field, value)
+
+  "{field.heading}: {value}"
+}
 
 fn field_of(line: Str) -> Field? {
+  claim every field: Field {
+    if has_heading(line, field) { result == field }
+  }
+
   (heading, some(_)) = line.cut(':') else return none
   Field.all.first_where(field => heading.trim().equals_no_case_ascii(field.heading))
 }
 
 fn check_headings(lines: [Text]) {
+  claim if is_in_order(lines) { succeeds }
+
   for at, line in lines {
     field = field_of(line) else fail BadLayout.unknown_heading(at)
     if find_line(lines, field) != at { fail BadLayout.repeated(at, field) }
@@ -62,20 +87,42 @@ fn check_headings(lines: [Text]) {
 }
 
 fn value_of(lines: [Text], field: Field) -> Str {
+  claim every written: Lot {
+    if is_record_of(lines, written) { succeeds and result == value_text(written, field) }
+  }
+
+  prove every written: Lot {
+    if is_record_of(lines, written) {
+      is_in_order(lines) and has_value(lines[Int(field)], value_text(written, field))
+    }
+  } by {
+    has_its_lines(lines, written)
+  }
+
   at = find_line(lines, field) else fail BadLayout.missing(field)
   (lines[at].cut(':').1 else panic("a line with a heading has a colon")).trim()
 }
 
 fn write_pollen(pollen: [Source]) -> Text {
+  claim result == pollen_text(pollen)
+
   if pollen.is_empty() { "none recorded" } else { pollen.map(write_source).join(", ") }
 }
 
 fn read_pollen(text: Str) -> List<Source> {
+  claim every pollen: List<Source> {
+    if text == pollen_text(pollen) { succeeds and result == pollen }
+  }
+
+  prove every pollen: List<Source> { has_its_sources(pollen) } by { splits_into_sources(pollen) }
+
   if text == "none recorded" { return [] }
   text.split(',').list().map(item => read_source(item.trim()))
 }
 
 fn write_source(source: Source) -> Text {
+  claim result == source_text(source)
+
   match source {
     :known(name) => "known {name}"
     :possible(name) => "possible {name}"
@@ -84,6 +131,10 @@ fn write_source(source: Source) -> Text {
 }
 
 fn read_source(text: Str) -> Source {
+  claim every source: Source {
+    if text == source_text(source) { succeeds and result == source }
+  }
+
   match text.cut(' ') {
     ("known", some(name)) => :known(lot.read_source_name(name.trim()))
     ("possible", some(name)) => :possible(lot.read_source_name(name.trim()))
@@ -93,10 +144,16 @@ fn read_source(text: Str) -> Source {
 }
 
 fn write_distance(distance: Distance?) -> Text {
+  claim result == distance_text(distance)
+
   if distance is some(recorded) { recorded.readable() } else { "not recorded" }
 }
 
 fn read_distance(text: Str) -> Distance? {
+  claim every distance: Distance? {
+    if text == distance_text(distance) { succeeds and result == distance }
+  }
+
   if text == "not recorded" { none } else { lot.read_distance(text) }
 }
 
@@ -105,5 +162,103 @@ fn read_purity(text: Str) -> Bool {
     "claimed" => true
     "not claimed" => false
     else => fail BadField { field: :purity }
+  }
+}
+
+// ## The format, for the proofs
+
+// Reading a record gives back the lot that it was written from, with every source as it was.
+pub proof fn reads_back(lot: Lot) { claim read(write(lot)) == lot }
+
+pub spec fn is_record_of(lines: [Text], lot: Lot) -> Bool {
+  lines.size == 7 and every field in Field.all {
+    lines[Int(field)] == line_text(field, value_text(lot, field))
+  }
+}
+
+spec fn line_text(field: Field, value: [u8]) -> [u8] { field.heading + ": " + value }
+
+spec fn value_text(lot: Lot, field: Field) -> [u8] {
+  match field {
+    :crop => lot.crop.bytes
+    :variety => lot.variety.bytes
+    :year => decimal(lot.year)
+    :pollen => pollen_text(lot.pollen)
+    :method => lot.method.bytes
+    :distance => distance_text(lot.distance)
+    :purity => if lot.is_claimed_pure { "claimed" } else { "not claimed" }
+  }
+}
+
+spec fn pollen_text(pollen: [Source]) -> [u8] {
+  if pollen.is_empty() { "none recorded" } else { pollen.map(source_text).join(", ") }
+}
+
+spec fn source_text(source: Source) -> [u8] {
+  match source {
+    :known(name) => "known " + name
+    :possible(name) => "possible " + name
+    :unknown => "unknown"
+  }
+}
+
+spec fn distance_text(distance: Distance?) -> [u8] {
+  if distance is some(recorded) { readable_text(recorded) } else { "not recorded" }
+}
+
+spec fn has_heading(line: [u8], field: Field) -> Bool {
+  line.cut(':').0 == field.heading and line.cut(':').1 is not none
+}
+
+spec fn has_value(line: [u8], value: [u8]) -> Bool {
+  line.cut(':').1 is some(rest) and rest.trim() == value
+}
+
+spec fn is_in_order(lines: [Text]) -> Bool {
+  lines.size == 7 and every at in 0..7 { has_heading(lines[at], Field.all[at]) }
+}
+
+proof fn has_its_lines(lines: [Text], lot: Lot) {
+  require is_record_of(lines, lot)
+
+  claim is_in_order(lines)
+  claim every field: Field { has_value(lines[Int(field)], value_text(lot, field)) }
+
+  prove every field: Field {
+    has_heading(lines[Int(field)], field) and has_value(lines[Int(field)], value_text(lot, field))
+  } by {
+    cuts_at_heading(lot, field)
+  }
+}
+
+proof fn cuts_at_heading(lot: Lot, field: Field) {
+  spec value = value_text(lot, field)
+  claim has_heading(line_text(field, value), field) and has_value(line_text(field, value), value)
+
+  splits_into_sources(lot.pollen)
+  prove is_trimmed(value) by { cases field }
+  trims_back(value)
+  cut_join(field.heading, ':', " " + value)
+}
+
+spec fn has_its_sources(pollen: [Source]) -> Bool {
+  text = pollen_text(pollen)
+  items = text.parts(',')
+  pollen.is_empty()
+    or (text != "none recorded"
+      and items.size == pollen.size
+      and every i, source in pollen { items[i].trim() == source_text(source) })
+}
+
+proof fn splits_into_sources(pollen: [Source]) {
+  claim has_its_sources(pollen) and is_trimmed(pollen_text(pollen))
+
+  if pollen.size > 0 {
+    prove every source in pollen {
+      is_item(source_text(source), ',') and is_item(source_text(source), '|')
+    }
+
+    splits_back(pollen.map(source_text), ',', " ")
+    joins_into_item(pollen.map(source_text), ", ", '|')
   }
 }
