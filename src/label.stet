@@ -148,9 +148,6 @@ proof fn splits_into_fields(lot: Lot) {
   claim has_its_fields(lot)
 
   splits_into_sources(lot.pollen)
-  prove is_item(lot.crop, '|') and is_item(lot.variety, '|') and is_item(lot.method, '|')
-  prove is_item(decimal(lot.year), '|')
-  prove is_item(distance_text(lot.distance), '|')
   splits_back(field_texts(lot), '|', "")
 }
 

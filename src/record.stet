@@ -36,12 +36,6 @@ pub fn read(lines: [Text]) -> Lot {
     if is_record_of(lines, written) { succeeds and result == written }
   }
 
-  prove every written: Lot {
-    if is_record_of(lines, written) { is_in_order(lines) }
-  } by {
-    has_its_lines(lines, written)
-  }
-
   check_headings(lines)
 
   Lot {
@@ -236,9 +230,7 @@ proof fn cuts_at_heading(lot: Lot, field: Field) {
   claim has_heading(line_text(field, value), field) and has_value(line_text(field, value), value)
 
   splits_into_sources(lot.pollen)
-  prove is_trimmed(value) by { cases field }
-  trims_back(value)
-  cut_join(field.heading, ':', " " + value)
+  prove is_trimmed(value)
 }
 
 spec fn has_its_sources(pollen: [Source]) -> Bool {

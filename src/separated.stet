@@ -28,9 +28,7 @@ pub proof fn splits_back(items: [[u8]], separator: u8, gap: [u8]) {
 
   last = items[items.size - 1]
   trims_back(last)
-  if items.size == 1 {
-    parts_one(last, separator)
-  } else {
+  if items.size > 1 {
     earlier = items[..items.size - 1]
     splits_back(earlier, separator, gap)
     parts_join(earlier.join([separator] + gap), separator, gap + last)
