@@ -40,14 +40,14 @@ pub const not_utf8 = "this line isn't UTF-8 text"
 
 const a_name = "a name, with no | or control characters"
 const a_year = "four digits, such as 2026"
-const source_names = "with no , ; ? or | in a name"
+const source_names = "(a name can't contain , ; ? or |)"
 
 table expected_in_label(field: Field) -> Text {
   :crop or :variety or :method => a_name
   :year                        => a_year
-  :pollen                      => "- or a list like +Known,?Possible,?? {source_names}"
-  :distance                    => "- or a whole number of m or ft, such as 800m"
-  :purity                      => "pure or -"
+  :pollen                      => "\"-\" or a list like \"+Known,?Possible,??\" {source_names}"
+  :distance                    => "\"-\" or a whole number of m or ft, such as 800m"
+  :purity                      => `"pure" or "-"`
 }
 
 table expected_in_record(field: Field) -> Text {
