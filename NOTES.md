@@ -18,3 +18,23 @@
 5. If my record does support the claim, or I make none, my lot isn't refused.
 6. When a claim is refused, I'm told everything that was lacking.
 7. A malformed label, record or table is pointed out, and never guessed at.
+
+## Other rules that a user would notice
+- Crops, methods and varieties are matched without regard to capitals, or to how an accent was
+  typed. Nothing else is matched loosely, so "bag" isn't "bagged". Names are written back as typed.
+- A lot with no recorded pollen source may be called pure if its isolation meets the table. "None
+  recorded" isn't the same as "unknown", and neither is ever turned into the other.
+- Repeated or conflicting sources, such as `+Acorn,?Acorn`, are all kept, in their order.
+- Everything between a source's mark and the next comma is its name, so "known Acorn or Delicata" is
+  one known source.
+- A distance keeps its unit, and one that equals the table's minimum is enough.
+- The method `none` has no special meaning. A table may list it, as for a crop that pollinates
+  itself.
+- A harvest year is from 1000 to 9999, and isn't compared with today's date.
+- Spaces around fields and sources are ignored, and aren't written back. A record's lines may come
+  in any order, with headings in any case. Its own words, such as `possible`, are in lower case.
+- A record with a missing, repeated or unrecognized line is malformed.
+- Labels have no length limit and no check character, so that they can be written by hand. A typo
+  that leaves a label well formed goes unnoticed.
+- One bad row stops the whole table from being used. That includes a blank minimum, and a second row
+  for the same crop and method.
