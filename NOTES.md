@@ -27,10 +27,11 @@
 - Repeated or conflicting sources, such as `+Acorn,?Acorn`, are all kept, in their order.
 - Everything between a source's mark and the next comma is its name, so "known Acorn or Delicata" is
   one known source.
-- A distance keeps its unit, and one that equals the table's minimum is enough.
+- A distance keeps its unit and its value, but not leading zeros. One that equals the table's
+  minimum is enough.
 - The method `none` has no special meaning. A table may list it, as for a crop that pollinates
   itself.
-- A harvest year is from 1000 to 9999, and isn't compared with today's date.
+- A harvest year is four digits, from 1000 to 9999, and isn't compared with today's date.
 - Spaces around fields and sources are ignored, and aren't written back. A record's lines may come
   in any order, with headings in any case. Its own words, such as `possible`, are in lower case.
 - A record with a missing, repeated or unrecognized line is malformed.

@@ -65,7 +65,12 @@ pub fn read_year(text: Str) -> Year {
     if text == decimal(year) { succeeds and result == year }
   }
 
+  // A year has just one spelling, so it's written back as it was recorded.
+  claim if succeeds { text == decimal(result) }
+
+  if text.starts_with("0") { fail BadField { field: :year } }
   number = text.parse_digits(10) else fail BadField { field: :year }
+  proof one_decimal(text)
   Year.of(number) else fail BadField { field: :year }
 }
 

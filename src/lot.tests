@@ -20,3 +20,7 @@ test "a year is written in full" {
     field: :year,
   }
 }
+
+test "a year with a leading zero is malformed, and isn't rewritten" {
+  expect read_year(each("02026", "002026")) fails BadField { field: :year }
+}
