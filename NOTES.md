@@ -27,6 +27,9 @@
 - Repeated or conflicting sources, such as `+Acorn,?Acorn`, are all kept, in their order.
 - Everything between a source's mark and the next comma is its name, so "known Acorn or Delicata" is
   one known source.
+- A source's name can't contain `+`, `known` or `possible`, since that's how a lost comma looks. But
+  it may begin with `+` or `unknown`, and contain `Unknown` or `Impossible`. Only lower case counts,
+  so "Well-Known" is a name.
 - A distance keeps its unit and its value, but not leading zeros. One that equals the table's
   minimum is enough.
 - The method `none` has no special meaning. A table may list it, as for a crop that pollinates

@@ -39,8 +39,9 @@ A label has seven fields with `|` between them, and a record has a line for each
 | Distance, in whole meters or feet | `800m`, `50ft` or `-` | `Distance: 800 m`, `50 ft` or `not recorded` |
 | Purity | `pure` or `-` | `Purity: claimed` or `not claimed` |
 
-A name can't contain `|` or control characters, and a source's name can't contain `,`, `;` or `?`
-either. A malformed label is shown with the first faulty field underlined:
+A name can't contain `|` or control characters. A source's name can't contain `,`, `;`, `?`, `+`,
+`known` or `possible` either, so that a lost comma is noticed (NOTES.md has the exceptions). A
+malformed label is shown with the first faulty field underlined:
 
     $ echo 'kale|Lacinato|25|??|none|-|-' | tmp/seedlabel read --table examples/isolation.csv
     stdin:1: malformed label: Harvest year should be four digits, such as 2026

@@ -43,6 +43,14 @@ test "a label that loses one mark of doubt is malformed" {
   }
 }
 
+test "a label that loses a comma is malformed" {
+  first = each("+Delicata", "?Delicata", "??")
+  second = each("+Acorn", "?Acorn", "??")
+  expect read("squash|Delicata|2026|{first}{each("", " ")}{second}|bag|-|-") fails BadField {
+    field: :pollen,
+  }
+}
+
 test "a source needs a mark and a name" {
   pollen = each("", "Acorn", "?", "+", "???", "+Acorn?", "+?Acorn", "+A,", "+A,-", "+A;?B", "+A ?B")
   expect read("squash|Delicata|2026|{pollen}|bag|-|-") fails BadField { field: :pollen }

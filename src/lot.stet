@@ -18,9 +18,10 @@ pub type Year = Int where 1000 <= it <= 9999
 
 pub type Name = Text where is_name(it)
 
-// Refusing these marks stops "Acorn?" or "Acorn; possible Delicata" from passing for the name of
-// one known source.
-pub type SourceName = Text where is_name(it), not it.has(','), not it.has(';'), not it.has('?')
+// Refusing these marks stops "Acorn?", "Acorn+Delicata" or "Acorn possible Delicata" from passing
+// for the name of one known source. A name goes into both forms, so it may have neither's marks.
+pub type SourceName = Text
+  where is_name(it), not it.has(','), not it.has(';'), not it.has('?'), not has_source_mark(it)
 
 fn is_name(text: Str) -> Bool {
   not text.is_empty()
@@ -28,6 +29,22 @@ fn is_name(text: Str) -> Bool {
     and not text.has('|')
     and not unicode.trim(text).is_empty()
     and not text.char_list().any(char => char.is_unsafe_to_print())
+}
+
+// Whether a second source could begin inside this name, after a comma that's been lost. The space
+// may have been lost too, so the words needn't stand alone. A name may still begin with "+" or
+// "unknown", and have the word "Unknown" or "Impossible".
+fn has_source_mark(name: [u8]) -> Bool {
+  any at in 0..name.size {
+    match name[at] {
+      '+' => at > 0
+      'k' => name[at..].starts_with("known")
+        and name[..at] != "un"
+        and not name[..at].ends_with("Un")
+      'p' => name[at..].starts_with("possible") and not name[..at].ends_with("Im")
+      else => false
+    }
+  }
 }
 
 // The parts of a lot, in the order that labels and records give them.

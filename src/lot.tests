@@ -10,8 +10,24 @@ test "a name can't be blank, split a label or disturb a terminal" {
 }
 
 test "a source's name can't hide a doubt or a second source" {
-  name = each("Acorn?", "Acorn; possible Delicata", "Acorn, unknown")
+  name = each(
+    "Acorn?",
+    "Acorn; possible Delicata",
+    "Acorn, unknown",
+    "Acorn+Delicata",
+    "Acorn possible Delicata",
+    "Acorn/known Delicata",
+    "Acorn unknown",
+    "Acorn (possible)",
+    "possible Acorn",
+  )
+
   expect read_source_name(name) fails BadField { field: :pollen }
+}
+
+test "a source's name may resemble a mark" {
+  name = each("Unknown", "Great Unknown Red", "unknown bean", "Mission Impossible", "Well-Known")
+  expect read_source_name(name) == name
 }
 
 test "a year is written in full" {

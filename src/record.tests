@@ -75,6 +75,13 @@ test "a source has to say how certain it is" {
   expect read(with_line(3, "Pollen: {pollen}")) fails BadField { field: :pollen }
 }
 
+test "a record that loses a comma is malformed" {
+  first = each("known Delicata", "possible Delicata", "unknown")
+  second = each("known Acorn", "possible Acorn", "unknown")
+  pollen = "{first}{each(" ", "", "\u{a0}", ". ", " and ")}{second}"
+  expect read(with_line(3, "Pollen: {pollen}")) fails BadField { field: :pollen }
+}
+
 test "no value may be blank or hold a label's separator" {
   field = each(Field.all)
   expect read(with_line(Int(field), "{field.heading}: {each("", "a|b")}")) fails BadField { field }
