@@ -15,6 +15,8 @@ pub fn Distance.read(text: Str) -> Distance? {
     if text == compact_text(distance) or text == readable_text(distance) { result == distance }
   }
 
+  claim every distance: Distance { (result == distance) == spells(text, distance) }
+
   if text.strip_suffix(Unit.meters.symbol) is some(number) { return measured(number, :meters) }
   measured(try text.strip_suffix(Unit.feet.symbol), :feet)
 }
@@ -45,7 +47,13 @@ pub fn Distance.is_at_least(self, other: Distance) -> Bool { @length() >= other.
 
 fn Distance.length(self) -> i128 { i128(@amount) * i128(@unit.tenths_of_mm) }
 
-// ## The two spellings, for the proofs
+// ## The spellings, for the proofs
+
+// Digits, perhaps a space, and then the unit.
+pub spec fn spells(text: [u8], distance: Distance) -> Bool {
+  text.strip_suffix(distance.unit.symbol) is some(number)
+    and (number.strip_suffix(" ") else number).parse_digits(10) == distance.amount
+}
 
 pub spec fn compact_text(distance: Distance) -> [u8] {
   decimal(distance.amount) + distance.unit.symbol

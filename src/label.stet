@@ -4,7 +4,7 @@
 //
 // Every field has to be there, and every source has a mark. So if a label is cut short or loses a
 // "?", it becomes malformed, and not more certain.
-import ./distance { Distance, compact_text }
+import ./distance { Distance, compact_text, spells }
 import ./lot { BadField, Field, Lot, Source }
 import ./separated { is_item, joins_into_item, splits_back }
 
@@ -22,6 +22,12 @@ pub fn write(lot: Lot) -> Text {
 pub fn read(label: Str) -> Lot {
   claim every written: Lot {
     if label == label_text(written) { succeeds and result == written }
+  }
+
+  // However it's spaced, a label is read as just what it says, or else it's malformed.
+  claim if succeeds { says(label, result) }
+  claim every meant: Lot {
+    if says(label, meant) { succeeds and result == meant }
   }
 
   prove every written: Lot { has_its_fields(written) } by { splits_into_fields(written) }
@@ -51,6 +57,11 @@ fn read_pollen(text: Str) -> List<Source> {
     if text == pollen_text(pollen) { succeeds and result == pollen }
   }
 
+  claim if succeeds { says_pollen(text, result) }
+  claim every pollen: List<Source> {
+    if says_pollen(text, pollen) { succeeds and result == pollen }
+  }
+
   prove every pollen: List<Source> { has_its_sources(pollen) } by { splits_into_sources(pollen) }
 
   if text == "-" { return [] }
@@ -72,6 +83,11 @@ fn read_source(text: Str) -> Source {
     if text == source_text(source) { succeeds and result == source }
   }
 
+  claim if succeeds { says_source(text, result) }
+  claim every source: Source {
+    if says_source(text, source) { succeeds and result == source }
+  }
+
   if text == "??" { return :unknown }
   if text.strip_prefix("+") is some(name) { return :known(lot.read_source_name(name.trim())) }
   if text.strip_prefix("?") is some(name) { return :possible(lot.read_source_name(name.trim())) }
@@ -89,6 +105,11 @@ fn read_distance(text: Str) -> Distance? {
     if text == distance_text(distance) { succeeds and result == distance }
   }
 
+  claim if succeeds { says_distance(text, result) }
+  claim every distance: Distance? {
+    if says_distance(text, distance) { succeeds and result == distance }
+  }
+
   if text == "-" { none } else { lot.read_distance(text) }
 }
 
@@ -100,7 +121,40 @@ fn read_purity(text: Str) -> Bool {
   }
 }
 
-// ## The notation, for the proofs
+// ## What a handwritten label says, for the proofs
+
+pub spec fn says(label: [u8], lot: Lot) -> Bool {
+  fields = label.parts('|')
+  fields.size == 7
+    and fields[0].trim() == lot.crop
+    and fields[1].trim() == lot.variety
+    and fields[2].trim() == decimal(lot.year)
+    and says_pollen(fields[3].trim(), lot.pollen)
+    and fields[4].trim() == lot.method
+    and says_distance(fields[5].trim(), lot.distance)
+    and fields[6].trim() == purity_text(lot)
+}
+
+// There's one source for each item between commas, in the same order.
+spec fn says_pollen(text: [u8], pollen: [Source]) -> Bool {
+  if pollen.is_empty() { return text == "-" }
+  items = text.parts(',')
+  items.size == pollen.size and every i, source in pollen { says_source(items[i].trim(), source) }
+}
+
+spec fn says_source(text: [u8], source: Source) -> Bool {
+  match source {
+    :known(name) => text.starts_with("+") and text[1..].trim() == name
+    :possible(name) => text.starts_with("?") and text[1..].trim() == name
+    :unknown => text == "??"
+  }
+}
+
+spec fn says_distance(text: [u8], distance: Distance?) -> Bool {
+  if distance is some(recorded) { spells(text, recorded) } else { text == "-" }
+}
+
+// ## The program's own spelling, for the proofs
 
 // Reading a label gives back the lot that it was written from, with every source as it was.
 pub proof fn reads_back(lot: Lot) { claim read(write(lot)) == lot }

@@ -26,6 +26,19 @@ test "spaces around fields and sources are ignored" {
   expect write(read(spaced)) == doubtful
 }
 
+test "every lot reads back, however it's spaced" (written: Lot, gaps: [u8; 5]) {
+  gap = gaps.map(n => ["", " ", "  ", "\t"][n % 4])
+  sources = written.pollen.map(source => match source {
+    :known(name) => "+{gap[0]}{name}"
+    :possible(name) => "?{gap[0]}{name}"
+    :unknown => "??"
+  })
+
+  var fields = write(written).split('|').map(field => "{gap[1]}{field}{gap[2]}")
+  if not sources.is_empty() { fields[3] = sources.join("{gap[3]},{gap[4]}") }
+  expect read(fields.join("|")) == written
+}
+
 test "repeated and conflicting sources are kept as they are" {
   label = "kale|Lacinato|2025|??,?A,+A,?A,??,?+B,+-,+unknown|none|-|-"
   expect write(read(label)) == label

@@ -66,6 +66,8 @@ pub fn read_name(text: Str, field: Field) -> Name {
     if text == name { succeeds and result == name }
   }
 
+  claim if succeeds { result == text }
+
   Name.of(text) else fail BadField { field }
 }
 
@@ -73,6 +75,8 @@ pub fn read_source_name(text: Str) -> SourceName {
   claim every name: SourceName {
     if text == name { succeeds and result == name }
   }
+
+  claim if succeeds { result == text }
 
   SourceName.of(text) else fail BadField { field: :pollen }
 }
