@@ -9,7 +9,7 @@
 //     Purity: not claimed
 //
 // No line has a default, so a line that's been lost can't be mistaken for "nothing to report".
-import ./distance { Distance, readable_text }
+import ./distance { Distance, readable_text, spells }
 import ./lot { BadField, Field, Lot, Source }
 import ./separated { is_item, is_trimmed, joins_into_item, splits_back, trims_back }
 
@@ -36,6 +36,12 @@ pub fn read(lines: [Text]) -> Lot {
     if is_record_of(lines, written) { succeeds and result == written }
   }
 
+  // However it's spaced or ordered, a record is read as just what it says, or else it's malformed.
+  claim if succeeds { says(lines, result) }
+  claim every meant: Lot {
+    if says(lines, meant) { succeeds and result == meant }
+  }
+
   check_headings(lines)
 
   Lot {
@@ -52,6 +58,7 @@ pub fn read(lines: [Text]) -> Lot {
 // Returns the position of the first line that gives this field.
 pub fn find_line(lines: [Text], field: Field) -> Size? {
   claim if is_in_order(lines) { result == Int(field) }
+  claim result == lines.find_where(line => gives(line, field))
 
   lines.find_where(line => field_of(line) == field)
 }
@@ -67,12 +74,15 @@ fn field_of(line: Str) -> Field? {
     if has_heading(line, field) { result == field }
   }
 
+  claim every field: Field { (result == field) == gives(line, field) }
+
   (heading, some(_)) = line.cut(':') else return none
   Field.all.first_where(field => heading.trim().equals_no_case_ascii(field.heading))
 }
 
 fn check_headings(lines: [Text]) {
   claim if is_in_order(lines) { succeeds }
+  claim succeeds == has_distinct_headings(lines)
 
   for at, line in lines {
     field = field_of(line) else fail BadLayout.unknown_heading(at)
@@ -84,6 +94,8 @@ fn value_of(lines: [Text], field: Field) -> Str {
   claim every written: Lot {
     if is_record_of(lines, written) { succeeds and result == value_text(written, field) }
   }
+
+  claim if given_value(lines, field) is some(text) { succeeds and result == text } else { fails }
 
   prove every written: Lot {
     if is_record_of(lines, written) {
@@ -108,6 +120,11 @@ fn read_pollen(text: Str) -> List<Source> {
     if text == pollen_text(pollen) { succeeds and result == pollen }
   }
 
+  claim if succeeds { says_pollen(text, result) }
+  claim every pollen: List<Source> {
+    if says_pollen(text, pollen) { succeeds and result == pollen }
+  }
+
   prove every pollen: List<Source> { has_its_sources(pollen) } by { splits_into_sources(pollen) }
 
   if text == "none recorded" { return [] }
@@ -129,6 +146,11 @@ fn read_source(text: Str) -> Source {
     if text == source_text(source) { succeeds and result == source }
   }
 
+  claim if succeeds { says_source(text, result) }
+  claim every source: Source {
+    if says_source(text, source) { succeeds and result == source }
+  }
+
   match text.cut(' ') {
     ("known", some(name)) => :known(lot.read_source_name(name.trim()))
     ("possible", some(name)) => :possible(lot.read_source_name(name.trim()))
@@ -148,6 +170,11 @@ fn read_distance(text: Str) -> Distance? {
     if text == distance_text(distance) { succeeds and result == distance }
   }
 
+  claim if succeeds { says_distance(text, result) }
+  claim every distance: Distance? {
+    if says_distance(text, distance) { succeeds and result == distance }
+  }
+
   if text == "not recorded" { none } else { lot.read_distance(text) }
 }
 
@@ -159,7 +186,60 @@ fn read_purity(text: Str) -> Bool {
   }
 }
 
-// ## The format, for the proofs
+// ## What a handwritten record says, for the proofs
+
+// Each line gives a field of its own, and each field has a line that says what the lot holds.
+pub spec fn says(lines: [Text], lot: Lot) -> Bool {
+  has_distinct_headings(lines) and every field: Field {
+    given_value(lines, field) is some(text) and says_value(text, lot, field)
+  }
+}
+
+spec fn has_distinct_headings(lines: [Text]) -> Bool {
+  every at, line in lines {
+    any field: Field {
+      gives(line, field) and every i in 0..at { not gives(lines[i], field) }
+    }
+  }
+}
+
+spec fn gives(line: [u8], field: Field) -> Bool {
+  line.cut(':').1 is not none and line.cut(':').0.trim().equals_no_case_ascii(field.heading)
+}
+
+spec fn given_value(lines: [Text], field: Field) -> [u8]? {
+  at = try lines.find_where(line => gives(line, field))
+  (try lines[at].bytes.cut(':').1).trim()
+}
+
+spec fn says_value(text: [u8], lot: Lot, field: Field) -> Bool {
+  match field {
+    :pollen => says_pollen(text, lot.pollen)
+    :distance => says_distance(text, lot.distance)
+    :crop | :variety | :year | :method | :purity => text == value_text(lot, field)
+  }
+}
+
+// There's one source for each item between commas, in the same order.
+spec fn says_pollen(text: [u8], pollen: [Source]) -> Bool {
+  if pollen.is_empty() { return text == "none recorded" }
+  items = text.parts(',')
+  items.size == pollen.size and every i, source in pollen { says_source(items[i].trim(), source) }
+}
+
+spec fn says_source(text: [u8], source: Source) -> Bool {
+  match source {
+    :known(name) => text.strip_prefix("known ") is some(rest) and rest.trim() == name
+    :possible(name) => text.strip_prefix("possible ") is some(rest) and rest.trim() == name
+    :unknown => text == "unknown"
+  }
+}
+
+spec fn says_distance(text: [u8], distance: Distance?) -> Bool {
+  if distance is some(recorded) { spells(text, recorded) } else { text == "not recorded" }
+}
+
+// ## The program's own spelling, for the proofs
 
 // Reading a record gives back the lot that it was written from, with every source as it was.
 pub proof fn reads_back(lot: Lot) { claim read(write(lot)) == lot }

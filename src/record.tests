@@ -1,3 +1,5 @@
+import random
+
 const doubtful: List<Text> = [
   "Crop: squash",
   "Variety: Delicata",
@@ -40,6 +42,24 @@ test "the order of lines, the case of headings and spare spaces don't matter" {
   expect read(with_line(2, "  harvest YEAR :2026 ")) == read(doubtful)
   expect read(with_line(3, "Pollen:known  Delicata ,possible Table Queen,unknown"))
     == read(doubtful)
+}
+
+test "every lot reads back, however it's spaced and ordered" (
+  written: Lot,
+  gaps: [u8; 4],
+  seed: Int,
+) {
+  gap = gaps.map(n => ["", " ", "  ", "\t"][n % 4])
+  var lines = write(written)
+  lines[3] = lines[3].replace(", ", "{gap[0]},{gap[1]}")
+  for edit line in lines {
+    (heading, some(value)) = line.cut_text(": ") else panic("a written line has a heading")
+    line = "{gap[2]}{heading.upper_ascii()}{gap[3]}:{gap[1]}{value}{gap[0]}"
+  }
+
+  var rng = random.new(seed)
+  rng.shuffle(edit lines)
+  expect read(lines) == written
 }
 
 test "a name may have a colon" {
