@@ -6,7 +6,7 @@
 // "?", it becomes malformed, and not more certain.
 import ./distance { Distance, compact_text, spells }
 import ./lot { BadField, Field, Lot, Source }
-import ./separated { is_item, joins_into_item, splits_back }
+import ./separated { is_item, joins_into_item, splits_back, survives_trim }
 
 pub data WrongFieldCount { found: Size }
 
@@ -152,6 +152,18 @@ spec fn says_source(text: [u8], source: Source) -> Bool {
 
 spec fn says_distance(text: [u8], distance: Distance?) -> Bool {
   if distance is some(recorded) { spells(text, recorded) } else { text == "-" }
+}
+
+// Two sources that have lost the comma between them never pass for one.
+pub proof fn never_merges(first: [u8], gap: [u8], second: [u8], a: Source, b: Source, one: Source) {
+  require says_source(first, a), says_source(second, b)
+
+  claim not says_source(first + gap + second, one)
+
+  prove (first + gap + second)[1..] == first[1..] + gap + second
+  prove first[1..].trim() != ""
+
+  survives_trim(first[1..], gap, second, 1)
 }
 
 // ## The program's own spelling, for the proofs

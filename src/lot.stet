@@ -98,3 +98,15 @@ pub fn read_year(text: Str) -> Year {
 pub fn read_distance(text: Str) -> Distance {
   Distance.read(text) else fail BadField { field: :distance }
 }
+
+// A word of the record's notation never follows a space in a source's name.
+pub proof fn has_no_word(name: SourceName, at: Int) {
+  claim if 0 < at < name.size and name[at - 1] == ' ' {
+    rest = name.bytes[at..]
+    not (rest.starts_with("known") or rest.starts_with("possible") or rest.starts_with("unknown"))
+  }
+
+  if 0 < at < name.size and name[at - 1] == ' ' and name.bytes[at..].starts_with("unknown") {
+    prove name[at + 2] == 'k' and name.bytes[at + 2..].starts_with("known")
+  }
+}

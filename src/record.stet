@@ -10,8 +10,10 @@
 //
 // No line has a default, so a line that's been lost can't be mistaken for "nothing to report".
 import ./distance { Distance, readable_text, spells }
-import ./lot { BadField, Field, Lot, Source }
-import ./separated { is_item, is_trimmed, joins_into_item, splits_back, trims_back }
+import ./lot { BadField, Field, Lot, Source, SourceName, has_no_word }
+import ./separated {
+  is_item, is_trimmed, joins_into_item, offset_after, splits_back, survives_trim, trims_back,
+}
 
 // `at` is a line's position in the record, from 0.
 pub type BadLayout = unknown_heading(at: Size) | repeated(at: Size, field: Field) | missing(Field)
@@ -237,6 +239,30 @@ spec fn says_source(text: [u8], source: Source) -> Bool {
 
 spec fn says_distance(text: [u8], distance: Distance?) -> Bool {
   if distance is some(recorded) { spells(text, recorded) } else { text == "not recorded" }
+}
+
+// Two sources that have only a space between them never pass for one.
+pub proof fn never_merges(first: [u8], gap: [u8], second: [u8], a: Source, b: Source, one: Source) {
+  require says_source(first, a), says_source(second, b), gap.ends_with(" ")
+
+  claim not says_source(first + gap + second, one)
+
+  if a is not :unknown {
+    start = if a is :known(_) { "known ".size } else { "possible ".size }
+    word: [u8] = match b {
+      :known(_) => "known"
+      :possible(_) => "possible"
+      :unknown => "unknown"
+    }
+
+    prove second.starts_with(word)
+    prove (first + gap + second)[start..] == first[start..] + gap + second
+    survives_trim(first[start..], gap, second, word.size)
+    name = (first[start..] + gap + second).trim()
+    at = offset_after(first[start..], gap)
+    prove name[at - 1] == ' ' and name[at..].starts_with(word)
+    prove every source_name: SourceName { source_name != name } by { has_no_word(source_name, at) }
+  }
 }
 
 // ## The program's own spelling, for the proofs

@@ -45,3 +45,17 @@ pub proof fn joins_into_item(items: [[u8]], between: [u8], separator: u8) {
 
   if items.size > 1 { joins_into_item(items[..items.size - 1], between, separator) }
 }
+
+// Where a word that begins `second` is, once `first + gap + second` has been trimmed.
+pub spec fn offset_after(first: [u8], gap: [u8]) -> Int {
+  first.size - spaces_from(first, 0) + gap.size
+}
+
+pub proof fn survives_trim(first: [u8], gap: [u8], second: [u8], word_size: Int) {
+  require first.trim() != "", 0 < word_size <= second.size, not is_whitespace(second[word_size - 1])
+
+  spec whole = (first + gap + second).trim()
+  spec at = offset_after(first, gap)
+  claim at > gap.size and at + word_size <= whole.size
+  claim whole[at - gap.size..at] == gap and whole[at..at + word_size] == second[..word_size]
+}
