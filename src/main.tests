@@ -50,6 +50,18 @@ test "files from Windows are read, with or without a last newline" with scenario
   })
 }
 
+test "a byte-order mark never becomes part of a crop" with scenarios {
+  with_tool(() => {
+    run = run_command("write -t t.csv", input: records.replace("squash", "\u{feff}squash"))
+    expect run == CommandResult {
+      exit_code: 1,
+      stdout: "{labels.lines()[1]}\n",
+      stderr: "stdin:1: malformed record: Crop should be a name, with no | or control characters\n"
+        + "  Crop: \u{feff}squash\n",
+    }
+  })
+}
+
 test "a refused claim prints nothing for its lot, and the rest go on" with scenarios {
   reason = """
     purity claim refused for squash "Delicata", 2026
