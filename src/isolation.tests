@@ -49,3 +49,13 @@ test "two rows for one crop and method are refused, however they're capitalized"
     problem: :repeated,
   }
 }
+
+test "a bad row is named by the line that it starts on" {
+  rows = "\n\npea,none,\"any\n\"\r\n\r\nbean,bag,\"far\naway\"\n"
+  expect read_with_header(rows) fails BadTable { line: 7, problem: :bad_minimum }
+  expect Table.read("\n\ncrop,crop,crop") fails BadTable { line: 3, problem: :bad_header }
+  expect read_with_header("pea,none,any\nbean,\"bag,any") fails BadTable {
+    line: 3,
+    problem: :not_csv(:unclosed_quote),
+  }
+}

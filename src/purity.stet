@@ -1,7 +1,7 @@
 // Decides whether a lot's growing record supports its claim to be pure.
 import unicode
-import ./distance { Distance }
-import ./isolation { Table }
+import ./distance { Distance, spells }
+import ./isolation { Table, holds_rows, is_for }
 import ./lot { Lot, Source }
 
 // One thing that's lacking.
@@ -94,14 +94,51 @@ spec fn is_own_variety(lot: Lot, source: Source) -> Bool {
 }
 
 spec fn is_true(rules: Table, lot: Lot, shortfall: Shortfall) -> Bool {
-  has_crop = rules.crops.has(unicode.name_key(lot.crop))
   match shortfall {
-    :crop_not_covered => not has_crop
-    :method_not_covered(_) => has_crop and row_for(rules, lot) is none
+    :crop_not_covered => not rules.crops.has(unicode.name_key(lot.crop))
+    :method_not_covered(covered) => row_for(rules, lot) is none
+      and rules.crops.get(unicode.name_key(lot.crop)) is some(methods)
+      and covered == methods.keys()
     :no_distance(needed) => row_for(rules, lot) == :at_least(needed) and lot.distance is none
     :too_close(recorded, needed) => row_for(rules, lot) == :at_least(needed)
       and lot.distance == recorded
       and microns(recorded) < microns(needed)
     :foreign_pollen(source) => lot.pollen.has(source) and not is_own_variety(lot, source)
   }
+}
+
+// ## The same rule, in terms of the user's file
+
+// A lot counts as isolated exactly when some row of the file says that it is. `Table.read`
+// claims `holds_rows` of every table that it returns.
+pub proof fn follows_the_file(rules: Table, rows: List<List<Text>>, lot: Lot) {
+  require holds_rows(rules, rows)
+
+  // These only rule out a name that's too long for any memory.
+  require unicode.name_key(lot.crop) returns _, unicode.name_key(lot.method) returns _
+  require every row in rows {
+    every cell in row { unicode.name_key(cell.trim()) returns _ }
+  }
+
+  claim is_isolated(rules, lot) == any row in rows { supports(row, lot) }
+
+  crop = unicode.name_key(lot.crop)
+  method = unicode.name_key(lot.method)
+  prove row_for(rules, lot) == rules.minimum(crop, method)
+  prove if row_for(rules, lot) is not none {
+    any row in rows { is_for(row, crop, method) }
+  }
+
+  prove every row in rows {
+    if is_for(row, crop, method) { supports(row, lot) == is_isolated(rules, lot) }
+  }
+}
+
+spec fn supports(row: [Text], lot: Lot) -> Bool {
+  is_for(row, unicode.name_key(lot.crop), unicode.name_key(lot.method))
+    and (row[2].trim() == "any" or any needed: Distance {
+      spells(row[2].trim(), needed)
+        and lot.distance is some(recorded)
+        and microns(recorded) >= microns(needed)
+    })
 }

@@ -50,3 +50,43 @@ test "everything that's lacking is listed" {
 test "a lot that makes no claim lacks nothing" {
   expect lacking("okra|Burgundy|2026|??,+Clemson|none|-|-") == []
 }
+
+// With so few of each, generated rows and lots often match.
+table Crop | spellings: [Str; 2] {
+  pea      | ["pea", "PEA"]
+  mache    | ["mâche", "MA\u{302}CHE"]
+  bean     | ["bean, runner", "Bean, Runner"]
+}
+
+type Method = bag | cage
+
+table Length | text: Str | mm: Int {
+  short      | "380m"    | 380_000
+  exact      | "381 m"   | 381_000
+  same       | "1250 ft" | 381_000
+  long       | "1251ft"  | 381_304
+}
+
+data Row { crop: Crop, method: Method, length: Length?, is_upper: Bool }
+type Rows = List<Row> where it.size <= 4
+
+test "a claim stands exactly when a row of the file supports it" (rows: Rows, grown: Row) {
+  var text = "crop,method,min_distance\n"
+  for row in rows {
+    text.add(
+      "\"{row.crop.spellings[Int(row.is_upper)]}\", {row.method.name}, {row.length?.text else "any"}\n"
+    )
+  }
+
+  if Set.of(rows.map(row => (row.crop, row.method))).size < rows.size {
+    expect Table.read(text) fails isolation.BadTable { problem: :repeated, .. }
+    return
+  }
+
+  crop = grown.crop.spellings[Int(grown.is_upper)]
+  claimed = label.read("{crop}|V|2026|-|{grown.method.name}|{grown.length?.text else "-"}|pure")
+  expect shortfalls(Table.read(text), claimed).is_empty() == rows.any(row => {
+    (row.crop, row.method) == (grown.crop, grown.method)
+      and (row.length?.mm else 0) <= (grown.length?.mm else 0)
+  })
+}
