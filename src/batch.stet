@@ -14,28 +14,51 @@ pub data Entry { first_line: Int, lines: List<List<u8>> }
 // Why an entry wasn't converted.
 pub data Complaint { line: Int, message: Text }
 
-pub type Splitter { form: Form, lines_read: Int = 0, pending: List<List<u8>> = [] }
-
-pub fn Splitter.new(form: Form) -> Splitter { Splitter { form } }
-
-// Takes the next line, and returns the entry that it completes.
-pub fn Splitter.add(edit self, line: [u8]) -> Entry? {
-  if line.trim().is_empty() {
-    ended = @finish()
-    @lines_read += 1
-    return ended
+pub type Splitter {
+  pub readonly form: Form,
+  lines_read: Int = 0,
+  pending: List<List<u8>> = [],
+  pub readonly seen: ProofOnly<List<List<u8>>> = proof_only([]),
+}
+  claim @lines_read == @seen.size
+  claim @pending.is_empty() == not is_in_record(@form, @seen)
+  claim if not @pending.is_empty() {
+    entries_in(@form, @seen).last()
+      == Excerpt { first_line: @lines_read - @pending.size + 1, lines: @pending }
   }
 
+pub fn Splitter.new(form: Form) -> Splitter {
+  claim result.form == form and result.seen == [] and result.completed() == []
+
+  Splitter { form }
+}
+
+// Takes the next line, and returns the entry that it completes.
+pub fn Splitter.add(edit self, take line: List<u8>) -> Entry? {
+  claim @form == old @form and @seen == old @seen + [old line]
+  claim @completed() == (old self).completed() + excerpts(result)
+
+  @seen = proof_only(@seen + [line])
+  prove @seen[..@seen.size - 1] == old @seen
   @lines_read += 1
+  if line.trim().is_empty() {
+    return entry_ending_at(@lines_read - 1, replace(edit @pending, []))
+  }
+
+  if @form == :labels { return entry_ending_at(@lines_read, [line]) }
   @pending.push(line)
-  if @form == :labels { @finish() } else { none }
+  none
 }
 
 // Returns the entry that's been begun, if there is one.
-pub fn Splitter.finish(edit self) -> Entry? {
-  if @pending.is_empty() { return none }
-  lines = replace(edit @pending, [])
-  Entry { first_line: @lines_read - lines.size + 1, lines }
+pub fn Splitter.finish(take self) -> Entry? {
+  claim entries_in(@form, @seen) == @completed() + excerpts(result)
+
+  entry_ending_at(@lines_read, @pending)
+}
+
+fn entry_ending_at(last_line: Int, take lines: List<List<u8>>) -> Entry? {
+  if lines.is_empty() { none } else { Entry { first_line: last_line - lines.size + 1, lines } }
 }
 
 // Returns the entry in the other form, with no newline at the end.
@@ -85,5 +108,61 @@ fn position_of(problem: BadLayout) -> Size {
   match problem {
     :unknown_heading(at) | :repeated(at, _) => at
     :missing(_) => 0
+  }
+}
+
+// ## The entries of an input, for the proofs
+
+// An Entry, without the limits of a machine.
+pub spec data Excerpt { first_line: Int, lines: [[u8]] }
+
+pub spec fn entries_in(form: Form, lines: [[u8]]) -> [Excerpt] {
+  decreases lines.size
+
+  // Every line that isn't blank is in exactly one entry, in order.
+  claim result.flat_map(entry => entry.lines) == lines.filter(line => not is_blank(line))
+  claim every entry in result { is_entry_of(form, lines, entry) }
+  claim if is_in_record(form, lines) {
+    result.last() is some(entry) and entry.first_line + entry.lines.size == lines.size + 1
+  }
+
+  line = lines.last() else return []
+  earlier = entries_in(form, lines[..lines.size - 1])
+  if is_blank(line) { return earlier }
+  if is_in_record(form, lines[..lines.size - 1]) and earlier.last() is some(begun) {
+    earlier[..earlier.size - 1] + [Excerpt { ..begun, lines: begun.lines + [line] }]
+  } else {
+    earlier + [Excerpt { first_line: lines.size, lines: [line] }]
+  }
+}
+
+// It's the lines that it says it is: one for a label, or all those between two blanks for a record.
+spec fn is_entry_of(form: Form, lines: [[u8]], entry: Excerpt) -> Bool {
+  start = entry.first_line - 1
+  end = start + entry.lines.size
+  0 <= start < end <= lines.size and entry.lines == lines[start..end] and match form {
+    :labels => entry.lines.size == 1
+    :records =>
+      (start == 0 or is_blank(lines[start - 1])) and (end == lines.size or is_blank(lines[end]))
+  }
+}
+
+pub spec fn is_in_record(form: Form, lines: [[u8]]) -> Bool {
+  form == :records and lines.last() is some(line) and not is_blank(line)
+}
+
+pub spec fn is_blank(line: [u8]) -> Bool { line.trim().is_empty() }
+
+// The entries that `add` has returned so far.
+pub spec fn Splitter.completed(self) -> [Excerpt] {
+  entries = entries_in(@form, @seen)
+  if is_in_record(@form, @seen) { entries[..entries.size - 1] } else { entries }
+}
+
+pub spec fn excerpts(found: Entry?) -> [Excerpt] {
+  if found is some(entry) {
+    [Excerpt { first_line: entry.first_line, lines: entry.lines }]
+  } else {
+    []
   }
 }
