@@ -2,8 +2,9 @@
 import ./convert { Refusal }
 import ./isolation { Table }
 import ./label { WrongFieldCount }
-import ./lot { BadField }
+import ./lot { BadField, Lot }
 import ./messages
+import ./purity { is_honest }
 import ./record { BadLayout }
 
 pub type Form = labels | records
@@ -63,8 +64,18 @@ fn entry_ending_at(last_line: Int, take lines: List<List<u8>>) -> Entry? {
 
 // Returns the entry in the other form, with no newline at the end.
 pub fn Entry.converted(self, form: Form, rules: Table) -> Text {
+  require @lines.size > 0 and (form == :records or @lines.size == 1)
+
+  claim if succeeds { is_converted(form, rules, @lines, result) }
+  claim if fails Complaint(complaint) {
+    not is_convertible(form, rules, @lines)
+      and @first_line <= complaint.line < @first_line + @lines.size
+  }
+
   var lines = List<Text>()
   for at, line in @lines {
+    invariant lines == @lines[..at]
+
     lines.push(line.utf8()
       else fail Complaint { line: @first_line + at, message: messages.not_utf8 })
   }
@@ -76,6 +87,11 @@ pub fn Entry.converted(self, form: Form, rules: Table) -> Text {
 }
 
 fn convert_label(rules: Table, text: Str, line: Int) -> Text {
+  claim if succeeds { is_converted(:labels, rules, [text], result) }
+  claim if fails Complaint(complaint) {
+    not is_convertible(:labels, rules, [text]) and complaint.line == line
+  }
+
   lines = convert.to_record(rules, text) catch e {
     message = match e {
       Refusal(refused) => messages.refusal(refused)
@@ -90,6 +106,14 @@ fn convert_label(rules: Table, text: Str, line: Int) -> Text {
 }
 
 fn convert_record(rules: Table, lines: [Text], first_line: Int) -> Text {
+  proved require lines.size > 0
+
+  claim if succeeds { is_converted(:records, rules, lines, result) }
+  claim if fails Complaint(complaint) {
+    not is_convertible(:records, rules, lines)
+      and first_line <= complaint.line < first_line + lines.size
+  }
+
   convert.to_label(rules, lines) catch e {
     (at, message) = match e {
       Refusal(refused) => (0, messages.refusal(refused))
@@ -165,4 +189,38 @@ pub spec fn excerpts(found: Entry?) -> [Excerpt] {
   } else {
     []
   }
+}
+
+// ## What becomes of an entry, for the proofs
+
+// The text is the program's spelling, in the other form, of the honest lot that these lines give.
+pub spec fn is_converted(form: Form, rules: Table, lines: [[u8]], text: [u8]) -> Bool {
+  any lot: Lot {
+    says(form, lines, lot)
+      and is_honest(rules, lot)
+      and text == lines_of(other(form), lot).join("\n")
+  }
+}
+
+pub spec fn is_convertible(form: Form, rules: Table, lines: [[u8]]) -> Bool {
+  (every line in lines { is_utf8(line) })
+    and any lot: Lot { says(form, lines, lot) and is_honest(rules, lot) }
+}
+
+pub spec fn says(form: Form, lines: [[u8]], lot: Lot) -> Bool {
+  match form {
+    :labels => lines.size == 1 and label.says(lines[0], lot)
+    :records => record.says(lines, lot)
+  }
+}
+
+pub spec fn lines_of(form: Form, lot: Lot) -> [[u8]] {
+  match form {
+    :labels => [label.label_text(lot)]
+    :records => record.record_lines(lot)
+  }
+}
+
+pub spec fn other(form: Form) -> Form {
+  if form == :labels { :records } else { :labels }
 }

@@ -11,6 +11,12 @@ pub fn to_record(rules: Table, text: Str) -> List<Text> {
   // The record holds the same lot as the label, and never an unsupported claim.
   claim if succeeds { record.read(result) == label.read(text) }
   claim if succeeds { is_honest(rules, record.read(result)) }
+  claim if succeeds {
+    label.read(text) returns lot
+      and label.says(text, lot)
+      and is_honest(rules, lot)
+      and result == record.record_lines(lot)
+  }
 
   // A well-formed label is refused only for its claim, and with all of the reasons.
   claim if label.read(text) returns lot {
@@ -30,6 +36,12 @@ pub fn to_label(rules: Table, lines: [Text]) -> Text {
   // The label holds the same lot as the record, and never an unsupported claim.
   claim if succeeds { label.read(result) == record.read(lines) }
   claim if succeeds { is_honest(rules, label.read(result)) }
+  claim if succeeds {
+    record.read(lines) returns lot
+      and record.says(lines, lot)
+      and is_honest(rules, lot)
+      and result == label.label_text(lot)
+  }
 
   // A well-formed record is refused only for its claim, and with all of the reasons.
   claim if record.read(lines) returns lot {

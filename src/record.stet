@@ -19,7 +19,7 @@ import ./separated {
 pub type BadLayout = unknown_heading(at: Size) | repeated(at: Size, field: Field) | missing(Field)
 
 pub fn write(lot: Lot) -> List<Text> {
-  claim is_record_of(result, lot)
+  claim is_record_of(result, lot) and result == record_lines(lot)
 
   [
     write_line(:crop, lot.crop),
@@ -191,13 +191,13 @@ fn read_purity(text: Str) -> Bool {
 // ## What a handwritten record says, for the proofs
 
 // Each line gives a field of its own, and each field has a line that says what the lot holds.
-pub spec fn says(lines: [Text], lot: Lot) -> Bool {
+pub spec fn says(lines: [[u8]], lot: Lot) -> Bool {
   has_distinct_headings(lines) and every field: Field {
     given_value(lines, field) is some(text) and says_value(text, lot, field)
   }
 }
 
-spec fn has_distinct_headings(lines: [Text]) -> Bool {
+spec fn has_distinct_headings(lines: [[u8]]) -> Bool {
   every at, line in lines {
     any field: Field {
       gives(line, field) and every i in 0..at { not gives(lines[i], field) }
@@ -209,9 +209,9 @@ spec fn gives(line: [u8], field: Field) -> Bool {
   line.cut(':').1 is not none and line.cut(':').0.trim().equals_no_case_ascii(field.heading)
 }
 
-spec fn given_value(lines: [Text], field: Field) -> [u8]? {
+spec fn given_value(lines: [[u8]], field: Field) -> [u8]? {
   at = try lines.find_where(line => gives(line, field))
-  (try lines[at].bytes.cut(':').1).trim()
+  (try lines[at].cut(':').1).trim()
 }
 
 spec fn says_value(text: [u8], lot: Lot, field: Field) -> Bool {
@@ -274,6 +274,10 @@ pub spec fn is_record_of(lines: [Text], lot: Lot) -> Bool {
   lines.size == 7 and every field in Field.all {
     lines[Int(field)] == line_text(field, value_text(lot, field))
   }
+}
+
+pub spec fn record_lines(lot: Lot) -> [[u8]] {
+  Field.all.map(field => line_text(field, value_text(lot, field)))
 }
 
 spec fn line_text(field: Field, value: [u8]) -> [u8] { field.heading + ": " + value }
