@@ -66,7 +66,10 @@ fn entry_ending_at(last_line: Int, take lines: List<List<u8>>) -> Entry? {
 pub fn Entry.converted(self, form: Form, rules: Table) -> Text {
   require @lines.size > 0 and (form == :records or @lines.size == 1)
 
-  claim if succeeds { is_converted(form, rules, @lines, result) }
+  claim if succeeds {
+    is_convertible(form, rules, @lines) and is_converted(form, @lines, result)
+  }
+
   claim if fails Complaint(complaint) {
     not is_convertible(form, rules, @lines)
       and @first_line <= complaint.line < @first_line + @lines.size
@@ -87,7 +90,10 @@ pub fn Entry.converted(self, form: Form, rules: Table) -> Text {
 }
 
 fn convert_label(rules: Table, text: Str, line: Int) -> Text {
-  claim if succeeds { is_converted(:labels, rules, [text], result) }
+  claim if succeeds {
+    is_convertible(:labels, rules, [text]) and is_converted(:labels, [text], result)
+  }
+
   claim if fails Complaint(complaint) {
     not is_convertible(:labels, rules, [text]) and complaint.line == line
   }
@@ -108,7 +114,10 @@ fn convert_label(rules: Table, text: Str, line: Int) -> Text {
 fn convert_record(rules: Table, lines: [Text], first_line: Int) -> Text {
   proved require lines.size > 0
 
-  claim if succeeds { is_converted(:records, rules, lines, result) }
+  claim if succeeds {
+    is_convertible(:records, rules, lines) and is_converted(:records, lines, result)
+  }
+
   claim if fails Complaint(complaint) {
     not is_convertible(:records, rules, lines)
       and first_line <= complaint.line < first_line + lines.size
@@ -193,15 +202,14 @@ pub spec fn excerpts(found: Entry?) -> [Excerpt] {
 
 // ## What becomes of an entry, for the proofs
 
-// The text is the program's spelling, in the other form, of the honest lot that these lines give.
-pub spec fn is_converted(form: Form, rules: Table, lines: [[u8]], text: [u8]) -> Bool {
+// The text is the program's spelling, in the other form, of the lot that these lines give.
+pub spec fn is_converted(form: Form, lines: [[u8]], text: [u8]) -> Bool {
   any lot: Lot {
-    says(form, lines, lot)
-      and is_honest(rules, lot)
-      and text == lines_of(other(form), lot).join("\n")
+    says(form, lines, lot) and text == lines_of(other(form), lot).join("\n")
   }
 }
 
+// These lines are text, and give a well-formed lot that makes no unsupported claim.
 pub spec fn is_convertible(form: Form, rules: Table, lines: [[u8]]) -> Bool {
   (every line in lines { is_utf8(line) })
     and any lot: Lot { says(form, lines, lot) and is_honest(rules, lot) }

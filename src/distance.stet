@@ -62,3 +62,9 @@ pub spec fn compact_text(distance: Distance) -> [u8] {
 pub spec fn readable_text(distance: Distance) -> [u8] {
   decimal(distance.amount) + " " + distance.unit.symbol
 }
+
+pub proof fn spells_itself(distance: Distance) {
+  claim spells(compact_text(distance), distance) and spells(readable_text(distance), distance)
+
+  decimal_back(distance.amount)
+}

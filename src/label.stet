@@ -4,9 +4,9 @@
 //
 // Every field has to be there, and every source has a mark. So if a label is cut short or loses a
 // "?", it becomes malformed, and not more certain.
-import ./distance { Distance, compact_text, spells }
+import ./distance { Distance, compact_text, spells, spells_itself }
 import ./lot { BadField, Field, Lot, Source }
-import ./separated { is_item, joins_into_item, splits_back, survives_trim }
+import ./separated { is_item, is_line, joins_into_item, splits_back, survives_trim }
 
 pub data WrongFieldCount { found: Size }
 
@@ -237,4 +237,26 @@ proof fn splits_into_sources(pollen: [Source]) {
     splits_back(pollen.map(source_text), ',', "")
     joins_into_item(pollen.map(source_text), ",", '|')
   }
+}
+
+pub proof fn says_itself(lot: Lot) {
+  claim says(label_text(lot), lot)
+
+  splits_into_fields(lot)
+  splits_into_sources(lot.pollen)
+  prove every source in lot.pollen { says_source(source_text(source), source) }
+  prove says_pollen(pollen_text(lot.pollen), lot.pollen)
+  if lot.distance is some(recorded) { spells_itself(recorded) }
+  prove says_distance(distance_text(lot.distance), lot.distance)
+}
+
+pub proof fn is_one_line(lot: Lot) {
+  claim is_line(label_text(lot)) and label_text(lot).starts_with(lot.crop + "|")
+
+  if lot.pollen.size > 0 {
+    prove every source in lot.pollen { is_line(source_text(source)) }
+    joins_into_item(lot.pollen.map(source_text), ",", '\n')
+  }
+
+  joins_into_item(field_texts(lot), "|", '\n')
 }

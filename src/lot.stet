@@ -24,12 +24,13 @@ pub type SourceName = Text
   where is_name(it), not it.has(','), not it.has(';'), not it.has('?'), not has_source_mark(it)
 
 // A reader drops this from the start of a file, which is where the first label's crop goes.
-const byte_order_mark = "\u{feff}"
+pub const byte_order_mark = "\u{feff}"
 
 fn is_name(text: Str) -> Bool {
   not text.is_empty()
     and text.trim() == text
     and not text.has('|')
+    and not text.has('\n')  // The last test implies this, but the prover can't see that.
     and not text.starts_with(byte_order_mark)
     and not unicode.trim(text).is_empty()
     and not text.char_list().any(char => char.is_unsafe_to_print())

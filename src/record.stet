@@ -9,10 +9,11 @@
 //     Purity: not claimed
 //
 // No line has a default, so a line that's been lost can't be mistaken for "nothing to report".
-import ./distance { Distance, readable_text, spells }
+import ./distance { Distance, readable_text, spells, spells_itself }
 import ./lot { BadField, Field, Lot, Source, SourceName, has_no_word }
 import ./separated {
-  is_item, is_trimmed, joins_into_item, offset_after, splits_back, survives_trim, trims_back,
+  is_item, is_line, is_trimmed, joins_into_item, offset_after, splits_back, survives_trim,
+  trims_back,
 }
 
 // `at` is a line's position in the record, from 0.
@@ -363,4 +364,50 @@ proof fn splits_into_sources(pollen: [Source]) {
     splits_back(pollen.map(source_text), ',', " ")
     joins_into_item(pollen.map(source_text), ", ", '|')
   }
+}
+
+pub proof fn says_itself(lot: Lot) {
+  claim says(record_lines(lot), lot)
+
+  lines = record_lines(lot)
+  prove lines.size == 7
+  prove every field: Field {
+    lines[Int(field)] == line_text(field, value_text(lot, field))
+  }
+
+  prove every field: Field {
+    every other: Field { gives(lines[Int(field)], other) == (other == field) }
+  } by {
+    cuts_at_heading(lot, field)
+  }
+
+  prove every at in 0..7 {
+    every other: Field { gives(lines[at], other) == (Int(other) == at) }
+  } by {
+    prove Int(Field.all[at]) == at
+  }
+
+  prove has_distinct_headings(lines)
+  prove every field: Field { given_value(lines, field) == value_text(lot, field) } by {
+    cuts_at_heading(lot, field)
+    prove lines.find_where(line => gives(line, field)) == Int(field)
+  }
+
+  splits_into_sources(lot.pollen)
+  prove every source in lot.pollen { says_source(source_text(source), source) }
+  prove says_pollen(pollen_text(lot.pollen), lot.pollen)
+  if lot.distance is some(recorded) { spells_itself(recorded) }
+  prove says_distance(distance_text(lot.distance), lot.distance)
+}
+
+pub proof fn is_whole_lines(lot: Lot) {
+  claim record_lines(lot).size == 7 and record_lines(lot)[0].starts_with("Crop")
+  claim every line in record_lines(lot) { is_line(line) }
+
+  if lot.pollen.size > 0 {
+    prove every source in lot.pollen { is_line(source_text(source)) }
+    joins_into_item(lot.pollen.map(source_text), ", ", '\n')
+  }
+
+  prove every field: Field { is_line(value_text(lot, field)) }
 }

@@ -59,3 +59,37 @@ pub proof fn survives_trim(first: [u8], gap: [u8], second: [u8], word_size: Int)
   claim at > gap.size and at + word_size <= whole.size
   claim whole[at - gap.size..at] == gap and whole[at..at + word_size] == second[..word_size]
 }
+
+// Splitting a text into lines leaves this one as it is, and it isn't blank.
+pub spec fn is_line(text: [u8]) -> Bool { is_item(text, '\n') }
+
+pub proof fn lines_append(first: [u8], second: [u8]) {
+  require first == "" or first.ends_with("\n")
+  decreases first.size
+
+  claim (first + second).line_list() == first.line_list() + second.line_list()
+
+  if first != "" {
+    end = first.find_or_end('\n')
+    prove (first + second).find_or_end('\n') == end
+    prove (first + second)[end + 1..] == first[end + 1..] + second
+    lines_append(first[end + 1..], second)
+  }
+}
+
+pub proof fn lines_split_back(lines: [[u8]]) {
+  require lines.size > 0, every line in lines { is_line(line) }
+  decreases lines.size
+
+  claim (lines.join("\n") + "\n").line_list() == lines
+  claim lines.join("\n").starts_with(lines[0])
+
+  last = lines[lines.size - 1]
+  prove (last + "\n").find_or_end('\n') == last.size
+  prove (last + "\n").line_list() == [last]
+  if lines.size > 1 {
+    earlier = lines[..lines.size - 1]
+    lines_split_back(earlier)
+    lines_append(earlier.join("\n") + "\n", last + "\n")
+  }
+}
