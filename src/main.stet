@@ -3,9 +3,11 @@
 import cli
 import io
 import printf
-import ./batch { Entry, Form, Splitter }
+import system { Stdout }
+import ./batch { Complaint, Form }
 import ./isolation { Table }
 import ./messages
+import ./printout { Complaints }
 
 // Turns seed packet labels into readable records, and back. A label looks like this:
 //   squash|Delicata|2026|+Known,?Possible,??|distance|800m|-
@@ -41,29 +43,20 @@ fn run(form: Form, file: cli.File?, table_file: cli.File) -> u8 {
     return could_not_run
   }
 
-  var has_printed = false, exit_code: u8 = 0
-  io.with_stdout(print => each_entry(form, file, entry => {
-    text = entry.converted(form, rules) catch complaint {
-      complain(file?.text() else "stdin", complaint.line, complaint.message)
-      exit_code = some_were_refused
-      return
-    }
+  input = io.reader_or_stdin(file?.path())
+  var were_all_converted = false
+  with Complaints = ByFileAndLine { file_name: file?.text() else "stdin" } {
+    were_all_converted = printout.convert_all(form, rules, input)
+  }
 
-    if has_printed and form == :labels { print("\n") }  // A blank line separates records.
-    print("{text}\n")
-    has_printed = true
-  }))
-
-  exit_code
+  if Stdout.flush() is :failed(reason) { fail io.Error { path: "standard output", reason } }
+  if were_all_converted { 0 } else { some_were_refused }
 }
 
-fn each_entry(form: Form, file: cli.File?, handle: fn(Entry) fails io.Error) {
-  var splitter = Splitter.new(form)
-  io.reader_or_stdin(file?.path()).each_line(line => {
-    if splitter.add(line) is some(entry) { handle(entry) }
-  })
+type ByFileAndLine { file_name: Text }
 
-  if splitter.finish() is some(entry) { handle(entry) }
+ByFileAndLine is Complaints {
+  fn add(self, complaint: Complaint) { complain(@file_name, complaint.line, complaint.message) }
 }
 
 fn complain(file_name: Str, line: Int, message: Str) {

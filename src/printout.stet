@@ -1,14 +1,124 @@
-// What the command prints, and the proof that it splits back into the same lots.
+// Prints each lot of the input in the other form, or complains of it.
+import io
+import system { Stdout }
 import ./batch {
-  Excerpt, Form, entries_in, is_blank, is_converted, is_in_record, lines_of, other, says,
+  Complaint, Entry, Excerpt, Form, Splitter, entries_in, excerpts, is_blank, is_converted,
+  is_convertible, is_in_record, lines_of, other, says,
 }
+import ./isolation { Table }
 import ./label
 import ./lot { Lot, byte_order_mark }
 import ./record
 import ./separated { is_line, lines_append, lines_split_back }
 
+pub port Complaints {
+  add(complaint: Complaint)
+}
+
+// Returns whether every lot was converted. The caller has to flush the output.
+pub fn convert_all(form: Form, rules: Table, take input: io.Reader) -> Bool {
+  // The lots that can be converted are printed, once each and in order, and nothing else is.
+  claim if succeeds {
+    io.printed() is some(output)
+      and is_printout(form, convertible(form, rules, entries_read(form)), output)
+  }
+
+  // Each of the others gets one complaint, in order, at one of its own lines.
+  claim if succeeds {
+    are_complaints_of(inconvertible(form, rules, entries_read(form)), complaints_made())
+  }
+
+  claim if succeeds {
+    result == inconvertible(form, rules, entries_read(form)).is_empty()
+  }
+
+  // It reads to the end.
+  claim if succeeds { last io.Reader.read_line returned none }
+
+  var splitter = Splitter.new(form), printer = Printer { form, rules }
+  while input.read_line() is some(line) {
+    invariant splitter.form == form and splitter.seen == lines_read()
+    invariant printer.form == form and identical(printer.rules, rules)
+    invariant printer.handled == splitter.completed()
+    invariant io.printed() == printer.output and complaints_made() == printer.complaints
+
+    if splitter.add(line) is some(entry) { printer.handle(entry) }
+  }
+
+  if splitter.finish() is some(entry) { printer.handle(entry) }
+  prove printer.handled == entries_read(form)
+  not printer.has_complained
+}
+
+type Printer {
+  form: Form,
+  rules: Table,
+  has_printed: Bool = false,
+  has_complained: Bool = false,
+  handled: ProofOnly<[Excerpt]> = proof_only([]),
+  output: ProofOnly<List<u8>> = proof_only([]),
+  complaints: ProofOnly<List<Complaint>> = proof_only([]),
+}
+  claim is_printout(@form, convertible(@form, @rules, @handled), @output)
+  claim are_complaints_of(inconvertible(@form, @rules, @handled), @complaints)
+  claim @has_printed == (@output != "") and @has_complained == (@complaints.size > 0)
+
+fn Printer.handle(edit self, entry: Entry) {
+  claim @form == old @form and identical(@rules, old @rules)
+  claim @handled == old @handled + excerpts(entry)
+  claim io.printed() is some(added) and @output == old @output + added
+  claim @complaints == old @complaints + complaints_made()
+
+  spec excerpt = excerpts(entry)[0]
+  spec earlier = convertible(@form, @rules, @handled)
+  proof sorts_one_more(@form, @rules, @handled, excerpt)
+  @handled = proof_only(@handled + [excerpt])
+  text = entry.converted(@form, @rules) catch complaint {
+    Complaints.add(complaint)
+    @has_complained = true
+    @complaints = proof_only(@complaints + [complaint])
+    prove identical(convertible(@form, @rules, @handled), earlier)
+    return
+  }
+
+  proof one_more(@form, earlier, @output, excerpt, text)
+  prove identical(convertible(@form, @rules, @handled), earlier + [excerpt])
+  if @has_printed and @form == :labels { Stdout.write("\n") }  // A blank line separates records.
+  Stdout.write("{text}\n")
+  @has_printed = true
+  @output = proof_only(@output + gap(@form, @output) + text + "\n")
+}
+
+// ## What goes in and out, for the proofs
+
+spec fn entries_read(form: Form) -> [Excerpt] { entries_in(form, lines_read()) }
+
+spec fn lines_read() -> [[u8]] {
+  io.Reader.read_line.calls.flat_map(call => if call.result is some(some(line)) {
+    [line]
+  } else {
+    []
+  })
+}
+
+spec fn convertible(form: Form, rules: Table, entries: [Excerpt]) -> [Excerpt] {
+  entries.filter(entry => is_convertible(form, rules, entry.lines))
+}
+
+spec fn inconvertible(form: Form, rules: Table, entries: [Excerpt]) -> [Excerpt] {
+  entries.filter(entry => not is_convertible(form, rules, entry.lines))
+}
+
+spec fn complaints_made() -> [Complaint] { Complaints.add.calls.map(call => call.args.complaint) }
+
+spec fn are_complaints_of(entries: [Excerpt], complaints: [Complaint]) -> Bool {
+  complaints.size == entries.size and every i, entry in entries {
+    entry.first_line <= complaints[i].line < entry.first_line + entry.lines.size
+  }
+}
+
 // Read as the other form, the output has one entry for each of these, with the same lot.
-pub spec fn is_printout(form: Form, converted: [Excerpt], output: [u8]) -> Bool {
+spec fn is_printout(form: Form, converted: [Excerpt], output: [u8]) -> Bool {
   printed = entries_in(other(form), output.line_list())
   not output.starts_with(byte_order_mark)
     and (if converted.is_empty() { output == "" } else { output.ends_with("\n") })
@@ -21,11 +131,23 @@ spec fn has_same_lot(form: Form, given: [[u8]], printed: [[u8]]) -> Bool {
 }
 
 // What goes between the output so far and the next lot.
-pub spec fn gap(form: Form, output: [u8]) -> [u8] {
+spec fn gap(form: Form, output: [u8]) -> [u8] {
   if form == :labels and output != "" { "\n" } else { "" }
 }
 
-pub proof fn one_more(form: Form, converted: [Excerpt], output: [u8], entry: Excerpt, text: [u8]) {
+proof fn sorts_one_more(form: Form, rules: Table, entries: [Excerpt], entry: Excerpt) {
+  spec is_good = is_convertible(form, rules, entry.lines)
+  claim identical(
+    convertible(form, rules, entries + [entry]),
+    convertible(form, rules, entries) + if is_good { [entry] } else { [] },
+  )
+  claim identical(
+    inconvertible(form, rules, entries + [entry]),
+    inconvertible(form, rules, entries) + if is_good { [] } else { [entry] },
+  )
+}
+
+proof fn one_more(form: Form, converted: [Excerpt], output: [u8], entry: Excerpt, text: [u8]) {
   require is_printout(form, converted, output), is_converted(form, entry.lines, text)
 
   spec longer = output + gap(form, output) + text + "\n"

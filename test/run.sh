@@ -31,4 +31,12 @@ expect_refusals() {
 expect_refusals read labels
 expect_refusals write records
 
+# Output that's lost is reported.
+if [ -w /dev/full ]; then
+  code=0
+  "$PROGRAM" read --table table.csv labels > /dev/full 2> err || code=$?
+  test "$code" = 2
+  test "$(cat err)" = 'seedlabel: standard output: the disk is full'
+fi
+
 "$PROGRAM" --help | grep -q usage
