@@ -38,6 +38,19 @@ fn main() -> u8 {
 }
 
 fn run(form: Form, file: cli.File?, table_file: cli.File) -> u8 {
+  // Lots are judged by the table that was read from the user's file.
+  claim before Table.read(text) { last io.read_text returned contents and contents == text }
+  claim before printout.convert_all(_, rules) {
+    last Table.read returned read and identical(read, rules)
+  }
+
+  // Success means that every lot was converted, and that no output was lost.
+  claim if succeeds {
+    (result == 0) == (printout.convert_all returned true and last Stdout.flush returned :done)
+  }
+
+  claim never uses Stdout.write except [printout.convert_all]
+
   rules = Table.read(io.read_text(table_file.path())) catch isolation.BadTable(bad) {
     complain(table_file.text(), bad.line, messages.bad_table(bad.problem))
     return could_not_run

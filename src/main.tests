@@ -159,3 +159,70 @@ test "a reader that goes away ends the tool with 141" with scenarios {
     expect process.wait_for_exit(1m) == 141
   })
 }
+
+// ## Whole runs against a model
+
+type Kind = doubtful | pure | unsupported | lost_comma | padded_year
+data Written { kind: Kind, blank_lines_after: u8 }
+type Batch = List<Written> where it.size <= 8
+
+// The lot's fields as a label and as a record spell them. Its number tells it from the others.
+fn fields_of(kind: Kind, number: Int) -> List<(Text, Text)> {
+  year: Text = if kind == :padded_year { "02026" } else { "2026" }
+  pollen: (Text, Text) = match kind {
+    :doubtful => ("?Acorn,??,+Acorn", "possible Acorn, unknown, known Acorn")
+    :lost_comma => ("?Acorn+Dumpling", "possible Acorn known Dumpling")
+    :pure | :unsupported | :padded_year => ("-", "none recorded")
+  }
+
+  meters = if kind == :unsupported { 799 } else { 800 }
+  [
+    ("squash", "Crop: squash"),
+    ("No. {number}", "Variety: No. {number}"),
+    (year, "Harvest year: {year}"),
+    (pollen.0, "Pollen: {pollen.1}"),
+    ("distance", "Isolation: distance"),
+    ("{meters}m", "Distance: {meters} m"),
+    if kind is :pure | :unsupported {
+      ("pure", "Purity: claimed")
+    } else {
+      ("-", "Purity: not claimed")
+    },
+  ]
+}
+
+test "each lot is printed or complained of, once and in order" (
+  lots: Batch,
+  is_reading: Bool,
+  is_crlf: Bool,
+) with scenarios {
+  var lines = List<Text>(), printed = List<Text>(), faulty_lines = List<Text>()
+  for number, lot in lots {
+    fields = fields_of(lot.kind, number)
+    label = fields.map(field => field.0).join("|")
+    record = fields.map(field => field.1)
+    if lot.kind is :doubtful | :pure {
+      printed.push(if is_reading { "{record.join("\n")}\n" } else { "{label}\n" })
+    } else {
+      offset = match lot.kind {
+        :padded_year if not is_reading => 2
+        :lost_comma if not is_reading => 3
+        else => 0
+      }
+
+      faulty_lines.push("{lines.size + 1 + offset}")
+    }
+
+    if is_reading { lines.push(label) } else { lines.append(record + [""]) }
+    lines.grow_by(lot.blank_lines_after % 3, " \t")
+  }
+
+  with_tool(() => {
+    input = lines.join(if is_crlf { "\r\n" } else { "\n" })
+    ran = run_command(if is_reading { "read -t t.csv" } else { "write -t t.csv" }, input: input)
+    expect ran.stdout == printed.join(if is_reading { "\n" } else { "" })
+    expect ran.stderr.lines().filter_map(line => copy (try line.strip_prefix("stdin:")).cut(':').0)
+      == faulty_lines
+    expect ran.exit_code == if faulty_lines.is_empty() { 0 } else { 1 }
+  })
+}
