@@ -6,7 +6,9 @@
 // "?", it becomes malformed, and not more certain.
 import ./distance { Distance, compact_text, spells, spells_itself }
 import ./lot { BadField, Field, Lot, Source }
-import ./separated { is_item, is_line, joins_into_item, splits_back, survives_trim }
+import ./separated {
+  is_in_a_part, is_not_trimmed_off, is_item, is_line, joins_into_item, splits_back, survives_trim,
+}
 
 pub data WrongFieldCount { found: Size }
 
@@ -152,6 +154,21 @@ spec fn says_source(text: [u8], source: Source) -> Bool {
 
 spec fn says_distance(text: [u8], distance: Distance?) -> Bool {
   if distance is some(recorded) { spells(text, recorded) } else { text == "-" }
+}
+
+// Pollen that was written with a "?" anywhere in it never comes out as all known.
+pub proof fn keeps_a_doubt(text: [u8], pollen: List<Source>) {
+  require says_pollen(text, pollen), text.has('?')
+
+  claim any source in pollen { source is not :known(_) }
+
+  is_in_a_part(text, ',', '?')
+  prove every i, item in text.parts(',') {
+    if item.has('?') { pollen[i] is not :known(_) }
+  } by {
+    is_not_trimmed_off(item, '?')
+    is_not_trimmed_off(item.trim()[1..], '?')
+  }
 }
 
 // Two sources that have lost the comma between them never pass for one.

@@ -10,11 +10,18 @@ import ./record { BadLayout }
 // ## Refused claims
 
 pub fn refusal(refused: Refusal) -> Text {
+  // It ends with a line for each reason, so that none is left out.
+  claim result.ends_with(
+    refused.shortfalls.flat_map(shortfall => reason_line(refused.lot, shortfall).bytes)
+  )
+
   lot = refused.lot
   var message = "purity claim refused for {lot.crop} \"{lot.variety}\", {lot.year}"
-  for shortfall in refused.shortfalls { message.add("\n  - {what_is_lacking(lot, shortfall)}") }
+  for shortfall in refused.shortfalls { message.add(reason_line(lot, shortfall)) }
   message
 }
+
+fn reason_line(lot: Lot, shortfall: Shortfall) -> Text { "\n  - {what_is_lacking(lot, shortfall)}" }
 
 fn what_is_lacking(lot: Lot, shortfall: Shortfall) -> Text {
   match shortfall {

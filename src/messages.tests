@@ -45,3 +45,14 @@ test "an empty field is still pointed at" {
 test "control characters aren't echoed" {
   expect bad_record_field("Crop: \u{1b}[31m", :crop).lines()[1] == "  Crop: \u{fffd}[31m"
 }
+
+test "a bad table's message says what was expected" {
+  (problem, reason) = each(
+    (isolation.Problem.bad_header, "the first line should be crop,method,min_distance"),
+    (:bad_name, "the crop and the method should each be a name, with no | or control characters"),
+    (:bad_minimum, `min_distance should be "any" or a whole number of m or ft, such as 800 m`),
+    (:not_csv(:unclosed_quote), "a quote isn't closed"),
+  )
+
+  expect bad_table(problem) == "malformed table: {reason}"
+}

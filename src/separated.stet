@@ -93,3 +93,17 @@ pub proof fn lines_split_back(lines: [[u8]]) {
     lines_append(earlier.join("\n") + "\n", last + "\n")
   }
 }
+
+pub proof fn is_in_a_part(text: [u8], separator: u8, byte: u8) {
+  require text.has(byte), byte != separator
+  decreases text.size
+
+  claim any part in text.parts(separator) { part.has(byte) }
+
+  end = text.find_or_end(separator)
+  if not text[..end].has(byte) { is_in_a_part(text[end + 1..], separator, byte) }
+}
+
+pub proof fn is_not_trimmed_off(text: [u8], byte: u8) {
+  claim if text.has(byte) and not is_whitespace(byte) { text.trim().has(byte) }
+}
