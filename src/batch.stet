@@ -40,7 +40,6 @@ pub fn Splitter.add(edit self, take line: List<u8>) -> Entry? {
   claim @completed() == (old self).completed() + excerpts(result)
 
   @seen = proof_only(@seen + [line])
-  prove @seen[..@seen.size - 1] == old @seen
   @lines_read += 1
   if line.trim().is_empty() {
     return entry_ending_at(@lines_read - 1, replace(edit @pending, []))

@@ -65,6 +65,4 @@ pub spec fn readable_text(distance: Distance) -> [u8] {
 
 pub proof fn spells_itself(distance: Distance) {
   claim spells(compact_text(distance), distance) and spells(readable_text(distance), distance)
-
-  decimal_back(distance.amount)
 }

@@ -110,8 +110,4 @@ pub proof fn has_no_word(name: SourceName, at: Int) {
     rest = name.bytes[at..]
     not (rest.starts_with("known") or rest.starts_with("possible") or rest.starts_with("unknown"))
   }
-
-  if 0 < at < name.size and name[at - 1] == ' ' and name.bytes[at..].starts_with("unknown") {
-    prove name[at + 2] == 'k' and name.bytes[at + 2..].starts_with("known")
-  }
 }

@@ -196,7 +196,5 @@ proof fn is_one_entry(form: Form, earlier: [[u8]], lines: [[u8]]) {
   claim entries_in(form, earlier + lines)
     == entries_in(form, earlier) + [Excerpt { first_line: earlier.size + 1, lines }]
 
-  prove (earlier + lines)[..earlier.size + lines.size - 1] == earlier + lines[..lines.size - 1]
-
   if lines.size > 1 { is_one_entry(form, earlier, lines[..lines.size - 1]) }
 }

@@ -261,7 +261,6 @@ pub proof fn never_merges(first: [u8], gap: [u8], second: [u8], a: Source, b: So
     survives_trim(first[start..], gap, second, word.size)
     name = (first[start..] + gap + second).trim()
     at = offset_after(first[start..], gap)
-    prove name[at - 1] == ' ' and name[at..].starts_with(word)
     prove every source_name: SourceName { source_name != name } by { has_no_word(source_name, at) }
   }
 }

@@ -69,12 +69,7 @@ pub proof fn lines_append(first: [u8], second: [u8]) {
 
   claim (first + second).line_list() == first.line_list() + second.line_list()
 
-  if first != "" {
-    end = first.find_or_end('\n')
-    prove (first + second).find_or_end('\n') == end
-    prove (first + second)[end + 1..] == first[end + 1..] + second
-    lines_append(first[end + 1..], second)
-  }
+  if first != "" { lines_append(first[first.find_or_end('\n') + 1..], second) }
 }
 
 pub proof fn lines_split_back(lines: [[u8]]) {
@@ -84,14 +79,7 @@ pub proof fn lines_split_back(lines: [[u8]]) {
   claim (lines.join("\n") + "\n").line_list() == lines
   claim lines.join("\n").starts_with(lines[0])
 
-  last = lines[lines.size - 1]
-  prove (last + "\n").find_or_end('\n') == last.size
-  prove (last + "\n").line_list() == [last]
-  if lines.size > 1 {
-    earlier = lines[..lines.size - 1]
-    lines_split_back(earlier)
-    lines_append(earlier.join("\n") + "\n", last + "\n")
-  }
+  if lines.size > 1 { lines_split_back(lines[..lines.size - 1]) }
 }
 
 pub proof fn is_in_a_part(text: [u8], separator: u8, byte: u8) {
