@@ -6,6 +6,9 @@
   growing record doesn't support". The program takes the safer reading: it refuses the claim if any
   source is unknown, or is a known or possible variety other than the lot's own. The same lot
   converts once the claim is taken off.
+- **Is it right to turn down a source named "Sugar+" or "well-known Acorn"?** Such a name looks like
+  two sources that have lost their comma, so the program calls it malformed, and doesn't guess. A
+  label that already has one needs it respelled, as "Sugar Plus" or "Well-Known Acorn".
 
 ## Rules that must always hold
 1. A pollen source that I recorded as known, possible or unknown stays exactly that, however often

@@ -69,19 +69,39 @@ pollen source that's unknown or of another variety.
 
 ## What's proved, and what's tested
 
-Proved, for every lot and every table:
-- A label or a record, as this program writes it, reads back as exactly the same lot. That includes
-  each pollen source, how certain it is, and their order.
-- Each conversion's output holds the same lot that was read from its input. So converting there and
-  back gives the same label again, however often it's done.
-- In both directions, a well-formed lot is refused exactly when it claims purity without the support
-  described above. Feet and meters are compared exactly.
-- Each reason for a refusal is true. The reasons include the lack of isolation, if there is one, and
-  every source that stands against the claim.
+Proved, for every input and every table:
+- **Reading.** A label or a record is accepted exactly when it follows the notation, however it's
+  spaced, and however a record's lines are ordered or its headings capitalized. It's read as just
+  what it says: one source for each that's written, as certain as it's marked and in the same order,
+  and a purity claim only if it makes one. A label's pollen that has a `?` anywhere in it is never
+  read as all known.
+- **A lost comma.** Two sources on a label never pass for one. Nor do two in a record, if there's
+  still a space between them.
+- **Converting.** A label or a record, as this program writes it, reads back as exactly the same
+  lot. So converting there and back gives the same label again, however often it's done.
+- **The table.** A file is accepted exactly when it's CSV with the right header, good rows, and no
+  crop and method twice. A lot's isolation is enough exactly when one of that file's rows says so.
+  Feet and meters are compared exactly.
+- **Purity.** In both directions, a well-formed lot is refused exactly when it claims purity without
+  the support described above.
+- **Reasons.** Each reason for a refusal is true. They include the lack of isolation, if there is
+  one, and every source that stands against the claim. The refusal's text has a line for each.
+- **A whole run.** If the input can be read to its end, each lot in it is either printed or
+  complained of, once and in order. A complaint names one of that lot's own lines. What's printed
+  splits back into the same lots, and nothing else. The exit code is 0 exactly when every lot was
+  converted and no output was lost.
+
+The proofs start at the lines that Stet's library reads, and at the cells that its CSV reader finds.
+They end at the bytes for standard output, and at the complaint that's handed over for standard
+error. They don't rule out a panic, or running out of memory.
 
 Only tested:
-- Reading labels and records that are spaced, ordered or capitalized differently from the program's
-  own, and rejecting malformed ones.
-- Reading the table's CSV, and which spellings count as the same name.
-- Splitting the input into lots, printing the results, and the exit codes.
-- The wording of messages, including the list of methods that the table does cover.
+- Which characters a name may have, and which spellings count as the same name. The proofs use the
+  program's own tests for those.
+- A record that loses both a comma and the space after it.
+- The command line, opening the right files, line endings, a file's byte-order mark, and the
+  difference between exit codes 1 and 2.
+- The wording of messages, that a complaint carries the right message to standard error, and which
+  field or line of a malformed lot or table is pointed at.
+
+Checked on every call: a label is converted from exactly one line, and a record from at least one.
