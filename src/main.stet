@@ -49,7 +49,10 @@ fn run(form: Form, file: cli.File?, table_file: cli.File) -> u8 {
     (result == 0) == (printout.convert_all returned true and last Stdout.flush returned :done)
   }
 
-  claim never uses Stdout.write except [printout.convert_all]
+  // Nothing else is printed.
+  claim printout.convert_all.calls.size <= 1
+  claim never uses Stdout except [printout.convert_all, Stdout.flush]
+  claim never uses Console except [printout.convert_all]
 
   rules = Table.read(io.read_text(table_file.path())) catch isolation.BadTable(bad) {
     complain(table_file.text(), bad.line, messages.bad_table(bad.problem))
