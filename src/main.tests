@@ -62,6 +62,16 @@ test "a byte-order mark never becomes part of a crop" with scenarios {
   })
 }
 
+test "a doubt that's typed on a Japanese keyboard isn't read as a known source" with scenarios {
+  with_tool(() => {
+    read = run_command("read -t t.csv", input: "daikon|聖護院|2026|+聖護院，？桜島|bag|-|-")
+    expect (read.exit_code, read.stdout) == (1, "")
+
+    written = run_command("write -t t.csv", input: records.replace("n Delicata", "n Delicata？"))
+    expect (written.exit_code, written.stdout) == (1, "{labels.lines()[1]}\n")
+  })
+}
+
 test "a refused claim prints nothing for its lot, and the rest go on" with scenarios {
   reason = """
     purity claim refused for squash "Delicata", 2026
