@@ -25,6 +25,38 @@ test "a source's name can't hide a doubt or a second source" {
   expect read_source_name(name) fails BadField { field: :pollen }
 }
 
+// Every character that Unicode counts as a form of one of these, such as "？" or "⁇" for "?".
+fn forms_of(marks: Str) -> List<Char> {
+  plain = marks.char_list()
+  var forms = List<Char>()
+  for code in u32(0)..0x2_0000 {
+    char = Char.of(code) else continue
+    if unicode.nfkc("{char}").char_list().any(part => plain.has(part)) { forms.push(char) }
+  }
+
+  forms
+}
+
+test "a source's name can't hold a mark, on whichever keyboard it's typed" {
+  spanish = "¿"
+  armenian = "՞՝"
+  arabic = "؟،؛"
+  ethiopic = "፧፣፤"
+  japanese = "、"
+  emoji = "❓❔➕"
+  for mark in forms_of(",;?+" + spanish + armenian + arabic + ethiopic + japanese + emoji) {
+    for name in ["Acorn{mark}", "Acorn{mark}Delicata", "聖護院 {mark} 桜島"] {
+      expect read_source_name(name) fails BadField { field: :pollen }
+    }
+  }
+}
+
+test "a source's name may be in any script, with its other punctuation" {
+  name =
+    each("Rouge Vif d’Étampes", "聖護院・丸（早生）", "Jalapeño ¡Olé!", "ملوخية", "ጤፍ", "Ծիրան")
+  expect read_source_name(name) == name
+}
+
 test "a source's name may resemble a mark" {
   name = each("Unknown", "Great Unknown Red", "unknown bean", "Mission Impossible", "Well-Known")
   expect read_source_name(name) == name
