@@ -34,6 +34,9 @@
 - A source's name can't contain `+`, `known` or `possible`, since that's how a lost comma looks. But
   it may begin with `+` or `unknown`, and contain `Unknown` or `Impossible`. Only lower case counts,
   so "Well-Known" is a name.
+- Nor can a source's name contain another keyboard's `?`, `,`, `;` or `+`. That covers their
+  full-width and other Unicode forms, `¿`, `、`, the emoji, and the Arabic, Armenian, Ethiopic and
+  Greek marks. Such a lot is malformed: only the plain marks separate sources or record a doubt.
 - A distance keeps its unit and its value, but not leading zeros. One that equals the table's
   minimum is enough.
 - The method `none` has no special meaning. A table may list it, as for a crop that pollinates

@@ -21,7 +21,12 @@ pub type Name = Text where is_name(it)
 // Refusing these marks stops "Acorn?", "Acorn+Delicata" or "Acorn possible Delicata" from passing
 // for the name of one known source. A name goes into both forms, so it may have neither's marks.
 pub type SourceName = Text
-  where is_name(it), not it.has(','), not it.has(';'), not it.has('?'), not has_source_mark(it)
+  where is_name(it),
+    not it.has(','),
+    not it.has(';'),
+    not it.has('?'),
+    not has_source_mark(it),
+    not has_mark_of_another_script(it)
 
 // A reader drops this from the start of a file, which is where the first label's crop goes.
 pub const byte_order_mark = "\u{feff}"
@@ -49,6 +54,25 @@ fn has_source_mark(name: [u8]) -> Bool {
       'p' => name[at..].starts_with("possible") and not name[..at].ends_with("Im")
       else => false
     }
+  }
+}
+
+// A reader takes "Acorn？" for a doubt just as much as "Acorn?". Normalizing turns the full-width,
+// small and doubled forms of a mark into the plain one, and the Greek question mark into ";".
+fn has_mark_of_another_script(name: Str) -> Bool {
+  name.char_list().any(char => {
+    Int(char) > 127 and unicode.nfkc("{char}").char_list().any(is_mark)
+  })
+}
+
+fn is_mark(char: Char) -> Bool {
+  match char {
+    '?' | ',' | ';' | '+' => true
+    '¿' | '、' | '❓' | '❔' | '➕' => true
+    '\u{55e}' | '\u{55d}' => true                 // Armenian ? and ,
+    '\u{61f}' | '\u{60c}' | '\u{61b}' => true     // Arabic ? , and ;
+    '\u{1367}' | '\u{1363}' | '\u{1364}' => true  // Ethiopic ? , and ;
+    else => false
   }
 }
 
