@@ -72,6 +72,14 @@ test "a doubt that's typed on a Japanese keyboard isn't read as a known source" 
   })
 }
 
+test "a variety that's only a zero-width space is as malformed as an empty one" with scenarios {
+  with_tool(() => {
+    run = run_command("write -t t.csv", input: records.replace("Brandywine", "\u{200b}"))
+    expect (run.exit_code, run.stdout) == (1, "{labels.lines()[0]}\n")
+    expect run.stderr.starts_with("stdin:10: malformed record: Variety should be a name")
+  })
+}
+
 test "a refused claim prints nothing for its lot, and the rest go on" with scenarios {
   reason = """
     purity claim refused for squash "Delicata", 2026
