@@ -9,6 +9,25 @@ test "a name can't be blank, split a label or disturb a terminal" {
   expect read_source_name(name) fails BadField { field: :pollen }
 }
 
+test "a name has to have something that can be seen" {
+  property = each("White_Space", "Default_Ignorable_Code_Point")
+  ranges = unicode.property_ranges(property) else panic("Unicode has this property")
+  for range in ranges.chunks(2) {
+    for code in range[0]..=range[1] {
+      unseen = Char.of(u32(code)) else panic("these ranges have no surrogates")
+      for name in ["{unseen}", "{unseen} \u{a0}{unseen}"] {
+        expect read_name(name, :variety) fails BadField { field: :variety }
+        expect read_source_name(name) fails BadField { field: :pollen }
+      }
+    }
+  }
+}
+
+test "a name may have an invisible joiner among its letters, as Persian needs" {
+  name = "گوجه\u{200c}فرنگی"
+  expect read_name(name, :crop) == name
+}
+
 test "a source's name can't hide a doubt or a second source" {
   name = each(
     "Acorn?",
