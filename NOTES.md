@@ -26,6 +26,7 @@
 - Crops, methods and varieties are matched without regard to capitals, or to how an accent was
   typed. Nothing else is matched loosely, so "bag" isn't "bagged". Names are written back as typed.
 - A byte-order mark is ignored at the start of a file. A name that begins with one is malformed.
+- A name with nothing to see in it, such as a lone zero-width space, is malformed like an empty one.
 - A lot with no recorded pollen source may be called pure if its isolation meets the table. "None
   recorded" isn't the same as "unknown", and neither is ever turned into the other.
 - Repeated or conflicting sources, such as `+Acorn,?Acorn`, are all kept, in their order.

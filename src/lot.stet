@@ -37,8 +37,12 @@ fn is_name(text: Str) -> Bool {
     and not text.has('|')
     and not text.has('\n')  // The last test implies this, but the prover can't see that.
     and not text.starts_with(byte_order_mark)
-    and not unicode.trim(text).is_empty()
+    and text.char_list().any(is_visible)
     and not text.char_list().any(char => char.is_unsafe_to_print())
+}
+
+fn is_visible(char: Char) -> Bool {
+  not char.is_space() and not unicode.is_default_ignorable(char)
 }
 
 // Whether a second source could begin inside this name, after a comma that's been lost. The space
