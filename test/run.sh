@@ -37,6 +37,13 @@ if [ -w /dev/full ]; then
   "$PROGRAM" read --table table.csv labels > /dev/full 2> err || code=$?
   test "$code" = 2
   test "$(cat err)" = 'seedlabel: standard output: the disk is full'
+
+  # It doesn't wait for the input to end, which a scanner's or a keyboard's may never do.
+  code=0
+  yes 'kale|Lacinato|2025|??|none|-|-' |
+    timeout 20 "$PROGRAM" read --table table.csv > /dev/full 2> err || code=$?
+  test "$code" = 2
+  test "$(cat err)" = 'seedlabel: standard output: the disk is full'
 fi
 
 "$PROGRAM" --help | grep -q usage
