@@ -1,0 +1,35 @@
+import system { FakeStdin, FakeStdout }
+import tasks
+
+data Ignored {}
+
+Ignored is Complaints {
+  fn add(self, _complaint: Complaint) {}
+}
+
+type Lots = List<Lot> where 1 <= it.size <= 3
+
+test "lost output stops the run before it waits for more input" (
+  lots: Lots,
+  form: Form,
+  bytes_of_next_line: u8,
+) with Complaints = Ignored {}, Stdin = FakeStdin.new(""), Stdout = FakeStdout { lost: true } {
+  for generated in lots {
+    unclaimed = Lot { ..generated, is_claimed_pure: false }
+    Stdin.input.extend(match form {
+      :labels => "{label.write(unclaimed)}\n"
+      :records => "{record.write(unclaimed).join("\n")}\n\n"
+    })
+  }
+
+  // The next line has been begun, and the input only ends in an hour.
+  Stdin.input.grow_by(bytes_of_next_line % 3, 'x')
+  Stdin.after(1h, "\n")
+  start = Clock.monotonic()
+  expect convert_all(form, Table { crops: Map() }, io.stdin()) fails io.Error {
+    path: "standard output",
+    ..,
+  }
+
+  expect Clock.monotonic() - start < 1m
+}
