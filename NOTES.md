@@ -48,5 +48,6 @@
 - A record with a missing, repeated or unrecognized line is malformed.
 - Labels have no length limit and no check character, so that they can be written by hand. A typo
   that leaves a label well formed goes unnoticed.
+- If output can't be written, as on a full disk, the run stops before it waits for more input.
 - One bad row stops the whole table from being used. That includes a blank minimum, and a second row
   for the same crop and method.

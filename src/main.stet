@@ -51,7 +51,7 @@ fn run(form: Form, file: cli.File?, table_file: cli.File) -> u8 {
 
   // Nothing else is printed.
   claim printout.convert_all.calls.size <= 1
-  claim never uses Stdout except [printout.convert_all, Stdout.flush]
+  claim never uses Stdout except [printout.convert_all]
   claim never uses Console except [printout.convert_all]
 
   rules = Table.read(io.read_text(table_file.path())) catch isolation.BadTable(bad) {
@@ -65,7 +65,6 @@ fn run(form: Form, file: cli.File?, table_file: cli.File) -> u8 {
     were_all_converted = printout.convert_all(form, rules, input)
   }
 
-  if Stdout.flush() is :failed(reason) { fail io.Error { path: "standard output", reason } }
   if were_all_converted { 0 } else { some_were_refused }
 }
 

@@ -15,7 +15,7 @@ pub port Complaints {
   add(complaint: Complaint)
 }
 
-// Returns whether every lot was converted. The caller has to flush the output.
+// Returns whether every lot was converted.
 pub fn convert_all(form: Form, rules: Table, take input: io.Reader) -> Bool {
   // The lots that can be converted are printed, once each and in order, and nothing else is.
   claim if succeeds {
@@ -35,6 +35,12 @@ pub fn convert_all(form: Form, rules: Table, take input: io.Reader) -> Bool {
   // It reads to the end.
   claim if succeeds { last io.Reader.read_line returned none }
 
+  // No output was lost.
+  claim if succeeds {
+    last Stdout.flush returned :done
+      and after Stdout.write returned _ { Stdout.flush returned :done }
+  }
+
   var splitter = Splitter.new(form), printer = Printer { form, rules }
   while input.read_line() is some(line) {
     invariant splitter.form == form and splitter.seen == lines_read()
@@ -43,11 +49,20 @@ pub fn convert_all(form: Form, rules: Table, take input: io.Reader) -> Bool {
     invariant io.printed() == printer.output and complaints_made() == printer.complaints
 
     if splitter.add(line) is some(entry) { printer.handle(entry) }
+
+    // The next line may be a long time coming, so a loss is reported now. Flushing after every
+    // lot would do that too, but takes a system call for each.
+    if not input.buffered().has('\n') { flush_output() }
   }
 
   if splitter.finish() is some(entry) { printer.handle(entry) }
   prove printer.handled == entries_read(form)
+  flush_output()
   not printer.has_complained
+}
+
+fn flush_output() {
+  if Stdout.flush() is :failed(reason) { fail io.Error { path: "standard output", reason } }
 }
 
 type Printer {
