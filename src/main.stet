@@ -27,6 +27,9 @@ const some_were_refused: u8 = 1
 const could_not_run: u8 = 2
 
 fn main() -> u8 {
+  // Once a run has begun, the program succeeds exactly when that run does.
+  claim run never called or (result == 0) == run returned 0
+
   command = cli.read<Command>("seedlabel") catch e { return cli.report(e) }
   match command {
     :read(file, options) => run(:labels, file, options.rules)
@@ -43,6 +46,16 @@ fn run(form: Form, file: cli.File?, table_file: cli.File) -> u8 {
   claim before printout.convert_all(_, rules) {
     last Table.read returned read and identical(read, rules)
   }
+
+  // The lots are converted, in the direction that was asked for, unless a file can't be used.
+  claim before printout.convert_all(direction, _) { direction == form }
+  claim printout.convert_all called
+    or io.read_text failed
+    or Table.read failed
+    or io.reader_or_stdin failed
+
+  // Nothing goes wrong after the conversion has finished.
+  claim if printout.convert_all returned _ { succeeds }
 
   // Success means that every lot was converted, and that no output was lost.
   claim if succeeds {

@@ -32,8 +32,11 @@ pub fn convert_all(form: Form, rules: Table, take input: io.Reader) -> Bool {
     result == inconvertible(form, rules, entries_read(form)).is_empty()
   }
 
-  // It reads to the end.
+  // It reads to the end, and only a failure to read or to write stops it.
   claim if succeeds { last io.Reader.read_line returned none }
+  claim if fails {
+    io.Reader.read_line failed or Stdout.flush returned :failed(_)
+  }
 
   // No output was lost.
   claim if succeeds {
