@@ -23,7 +23,9 @@ pub fn to_record(rules: Table, text: Str) -> List<Text> {
     if is_honest(rules, lot) {
       succeeds
     } else {
-      fails Refusal(refused) and refused.shortfalls == purity.shortfalls(rules, lot)
+      fails Refusal(refused)
+        and refused.lot == lot
+        and refused.shortfalls == purity.shortfalls(rules, lot)
     }
   }
 
@@ -48,7 +50,9 @@ pub fn to_label(rules: Table, lines: [Text]) -> Text {
     if is_honest(rules, lot) {
       succeeds
     } else {
-      fails Refusal(refused) and refused.shortfalls == purity.shortfalls(rules, lot)
+      fails Refusal(refused)
+        and refused.lot == lot
+        and refused.shortfalls == purity.shortfalls(rules, lot)
     }
   }
 

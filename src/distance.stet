@@ -6,6 +6,9 @@ pub table Unit | symbol: Str | tenths_of_mm: u16 {
   feet         | "ft"        | 3_048
 }
 
+// The claims spell a distance by this table, so they'd all hold with the symbols swapped.
+claim Unit.meters.symbol == "m" and Unit.feet.symbol == "ft"
+
 pub type Amount = Int where it >= 0
 pub data Distance { amount: Amount, unit: Unit }
 
