@@ -9,6 +9,22 @@
 - **Is it right to turn down a source named "Sugar+" or "well-known Acorn"?** Such a name looks like
   two sources that have lost their comma, so the program calls it malformed, and doesn't guess. A
   label that already has one needs it respelled, as "Sugar Plus" or "Well-Known Acorn".
+- **Should a source that's named "Unknown" count as an unknown source?** Today it's a name like any
+  other. So `squash|Unknown|2026|+Unknown|distance|800m|pure` passes as pollinated by its own
+  variety, though the volunteer may have meant that nobody knows either. The alternative is to call
+  that name malformed, and ask for `??`.
+- **Should a doubt in other words be turned down?** `known Acorn (maybe)` and `known Delicata
+  Possible Acorn` are each one known source, with the words kept in its name. The alternative is a
+  longer list of forbidden words, in any capitals, which would turn down some real names too.
+- **Should a source's name be allowed to begin with `+`, or to be `-`?** Today it is, so `?+Acorn`
+  is a possible source named "+Acorn". If that label's `?` wears off, Acorn becomes a known source,
+  and `?-` becomes "none recorded". Any other source that loses its `?` is malformed. The
+  alternative is to call both names malformed.
+- **Should names match when they differ only in characters that can't be seen?** Today they don't.
+  A pasted "hand pollination" with a no-break space, or "squash" with a zero-width one, has its
+  claim refused as not in the table, which seems to list it. A table can likewise have two rows that
+  look the same. The alternative is to ignore such characters when matching, which would let more
+  claims through.
 
 ## Rules that must always hold
 1. A pollen source that I recorded as known, possible or unknown stays exactly that, however often
@@ -43,11 +59,13 @@
 - The method `none` has no special meaning. A table may list it, as for a crop that pollinates
   itself.
 - A harvest year is four digits, from 1000 to 9999, and isn't compared with today's date.
-- Spaces around fields and sources are ignored, and aren't written back. A record's lines may come
-  in any order, with headings in any case. Its own words, such as `possible`, are in lower case.
+- Plain spaces and tabs around fields and sources are ignored, and aren't written back. A distance
+  has at most one space before its unit. A record's lines may come in any order, with headings in
+  any case. Its own words, such as `possible`, are in lower case.
 - A record with a missing, repeated or unrecognized line is malformed.
 - Labels have no length limit and no check character, so that they can be written by hand. A typo
   that leaves a label well formed goes unnoticed.
 - If output can't be written, as on a full disk, the run stops before it waits for more input.
 - One bad row stops the whole table from being used. That includes a blank minimum, and a second row
-  for the same crop and method.
+  for the same crop and method. Just one fault is reported, and a fault in the CSV itself, such as
+  an unclosed quote, comes first.

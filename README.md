@@ -39,9 +39,10 @@ A label has seven fields with `|` between them, and a record has a line for each
 | Distance, in whole meters or feet | `800m`, `50ft` or `-` | `Distance: 800 m`, `50 ft` or `not recorded` |
 | Purity | `pure` or `-` | `Purity: claimed` or `not claimed` |
 
-A name can't contain `|` or control characters. A source's name can't contain `,`, `;`, `?`, `+`,
-`known` or `possible` either, so that a lost comma is noticed (NOTES.md has the exceptions). A
-malformed label is shown with the first faulty field underlined:
+A name can't be blank, or contain `|` or control characters. A source's name can't contain `,`, `;`,
+`?`, `+`, another keyboard's form of those such as `？`, `known` or `possible` either, so that a lost
+comma or a misplaced doubt is noticed (NOTES.md has the exceptions). A malformed label is shown with
+the first faulty field underlined:
 
     $ echo 'kale|Lacinato|25|??|none|-|-' | tmp/seedlabel read --table examples/isolation.csv
     stdin:1: malformed label: Harvest year should be four digits, such as 2026
@@ -70,11 +71,11 @@ pollen source that's unknown or of another variety.
 ## What's proved, and what's tested
 
 Proved, for every input and every table:
-- **Reading.** A label or a record is accepted exactly when it follows the notation, however it's
-  spaced, and however a record's lines are ordered or its headings capitalized. It's read as just
-  what it says: one source for each that's written, as certain as it's marked and in the same order,
-  and a purity claim only if it makes one. A label's pollen that has a `?` anywhere in it is never
-  read as all known.
+- **Reading.** A label or a record is accepted exactly when it follows the notation, whatever spaces
+  are around its fields and sources, and however a record's lines are ordered or its headings
+  capitalized. It's read as just what it says: one source for each that's written, as certain as
+  it's marked and in the same order, and a purity claim only if it makes one. A label's pollen that
+  has a plain `?` anywhere in it is never read as all known.
 - **A lost comma.** Two sources on a label never pass for one. Nor do two in a record, if there's
   still a space between them.
 - **Converting.** A label or a record, as this program writes it, reads back as exactly the same
@@ -86,19 +87,21 @@ Proved, for every input and every table:
   the support described above.
 - **Reasons.** Each reason for a refusal is true. They include the lack of isolation, if there is
   one, and every source that stands against the claim. The refusal's text has a line for each.
-- **A whole run.** If the input can be read to its end, each lot in it is either printed or
-  complained of, once and in order. A complaint names one of that lot's own lines. What's printed
-  splits back into the same lots, and nothing else. The exit code is 0 exactly when every lot was
-  converted and no output was lost.
+- **A whole run.** Only a bad table, or a failure to read or write, stops a run early. Otherwise
+  each lot is either printed or complained of, once and in order. A complaint names one of that
+  lot's own lines. What's printed splits back into the same lots, and nothing else. The exit code is
+  0 exactly when every lot was converted and no output was lost.
 
 The proofs start at the lines that Stet's library reads, and at the cells that its CSV reader finds.
 They end at the bytes for standard output, and at the complaint that's handed over for standard
 error. They don't rule out a panic, or running out of memory.
 
 Only tested:
-- Which characters a name may have, and which spellings count as the same name. The proofs use the
-  program's own tests for those.
-- A record that loses both a comma and the space after it.
+- Which characters a name may have, which spellings count as the same name, and which heading goes
+  with which field. The proofs take the program's own word for those.
+- A record that loses both a comma and the space after it. That goes unnoticed if it happens to
+  spell "Unknown" or "Impossible", or a name that begins with "unknown".
+- That a run stops soon after its output is lost.
 - The command line, opening the right files, line endings, a file's byte-order mark, and the
   difference between exit codes 1 and 2.
 - The wording of messages, that a complaint carries the right message to standard error, and which

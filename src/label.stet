@@ -3,7 +3,8 @@
 //     squash|Delicata|2026|+Delicata,?Acorn,??|distance|200m|-
 //
 // Every field has to be there, and every source has a mark. So if a label is cut short or loses a
-// "?", it becomes malformed, and not more certain.
+// "?", it becomes malformed, and not more certain. The exceptions are a possible source whose name
+// is "-" or begins with "+", which NOTES.md asks about.
 import ./distance { Distance, compact_text, spells, spells_itself }
 import ./lot { BadField, Field, Lot, Source }
 import ./separated {
