@@ -248,6 +248,12 @@ pub proof fn never_merges(first: [u8], gap: [u8], second: [u8], a: Source, b: So
 
   claim not says_source(first + gap + second, one)
 
+  // The whole begins as the first source does, and is longer.
+  spec whole = first + gap + second
+  prove first.size > 0 and whole[0] == first[0] and whole.size > first.size
+  prove first[0] == initial(a)
+  prove if says_source(whole, one) { initial(one) == initial(a) }
+
   if a is not :unknown {
     start = if a is :known(_) { "known ".size } else { "possible ".size }
     word: [u8] = match b {
@@ -257,11 +263,20 @@ pub proof fn never_merges(first: [u8], gap: [u8], second: [u8], a: Source, b: So
     }
 
     prove second.starts_with(word)
+    prove first[start..].trim() != ""
     prove (first + gap + second)[start..] == first[start..] + gap + second
     survives_trim(first[start..], gap, second, word.size)
     name = (first[start..] + gap + second).trim()
     at = offset_after(first[start..], gap)
     prove every source_name: SourceName { source_name != name } by { has_no_word(source_name, at) }
+  }
+}
+
+spec fn initial(source: Source) -> u8 {
+  match source {
+    :known(_) => 'k'
+    :possible(_) => 'p'
+    :unknown => 'u'
   }
 }
 
