@@ -178,6 +178,102 @@ test "a reader that goes away ends the tool with 141" with scenarios {
   })
 }
 
+// ## Names that look alike
+
+const squash_rows = "squash,distance,800 m\nsquash,hand pollination,any\n"
+
+fn run_with_rows(command: Str, rows: Str, input: Str) -> CommandResult {
+  write_file("rows.csv", "crop,method,min_distance\n{rows}")
+  run_command("{command} -t rows.csv", input: input)
+}
+
+test "a label's claim isn't refused for a difference that can't be seen" with scenarios {
+  input = """
+    squash|Delicata|2026|-|hand\u{a0}pollination|-|pure
+    squash\u{200b}|Blue Hubbard|2026|+Blue\u{a0}Hubbard,?blue  hub\u{ad}bard|distance|800m|pure
+
+    """
+
+  stdout = """
+    Crop: squash
+    Variety: Delicata
+    Harvest year: 2026
+    Pollen: none recorded
+    Isolation: hand\u{a0}pollination
+    Distance: not recorded
+    Purity: claimed
+
+    Crop: squash\u{200b}
+    Variety: Blue Hubbard
+    Harvest year: 2026
+    Pollen: known Blue\u{a0}Hubbard, possible blue  hub\u{ad}bard
+    Isolation: distance
+    Distance: 800 m
+    Purity: claimed
+
+    """
+
+  with_tool(() => {
+    expect run_with_rows("read", squash_rows, input) == CommandResult { stdout }
+    expect run_with_rows("write", squash_rows, stdout) == CommandResult { stdout: input }
+  })
+}
+
+test "a record is held to the row that looks like its crop and method" with scenarios {
+  too_close = """
+    Crop: winter squash
+    Variety: Delicata
+    Harvest year: 2026
+    Pollen: none recorded
+    Isolation: distance
+    Distance: 799 m
+    Purity: claimed
+
+    """
+
+  far_enough = too_close.replace("799", "800").replace("winter", "winter \u{200b}")
+  with_tool(() => {
+    row = "Winter\u{a0}Squash,dis\u{ad}tance,800 m\n"
+    expect run_with_rows("write", row, "{too_close}\n{far_enough}") == CommandResult {
+      exit_code: 1,
+      stdout: "winter \u{200b} squash|Delicata|2026|-|distance|800m|pure\n",
+      stderr: "stdin:1: purity claim refused for winter squash \"Delicata\", 2026\n"
+        + "  - \"distance\" needs at least 800 m, but the lot had 799 m\n",
+    }
+  })
+}
+
+test "words that are run together are another name" with scenarios {
+  input = """
+    squash|Delicata|2026|-|hand\u{200b}pollination|-|pure
+    squash|Blue Hubbard|2026|+BlueHubbard|hand pollination|-|pure
+
+    """
+
+  stderr = """
+    stdin:1: purity claim refused for squash "Delicata", 2026
+      - the table doesn't cover the method "hand\u{200b}pollination" for squash, only "distance", "hand pollination"
+    stdin:2: purity claim refused for squash "Blue Hubbard", 2026
+      - "BlueHubbard" is a known pollen source, and another variety
+
+    """
+
+  with_tool(() => {
+    expect run_with_rows("read", squash_rows, input) == CommandResult { exit_code: 1, stderr }
+  })
+}
+
+test "two rows that look alike spoil the table" with scenarios {
+  with_tool(() => {
+    rows = "{squash_rows}squash,hand\u{a0}pollination,100 m\n"
+    expect run_with_rows("read", rows, "squash|Delicata|2026|-|distance|800m|pure\n")
+      == CommandResult {
+        exit_code: 2,
+        stderr: "rows.csv:4: malformed table: an earlier row has the same crop and method\n",
+      }
+  })
+}
+
 // ## Whole runs against a model
 
 type Kind = doubtful | pure | unsupported | lost_comma | padded_year
