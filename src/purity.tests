@@ -1,3 +1,5 @@
+import random
+import unicode
 import ./label
 
 const table_text = """
@@ -89,4 +91,102 @@ test "a claim stands exactly when a row of the file supports it" (rows: Rows, gr
     (row.crop, row.method) == (grown.crop, grown.method)
       and (row.length?.mm else 0) <= (grown.length?.mm else 0)
   })
+}
+
+// ## Names that look alike
+
+// The characters with this Unicode property that a name may hold, in runs of neighbors.
+fn runs_of(property: Str) -> List<List<Char>> {
+  ranges = unicode.property_ranges(property) else panic("Unicode has this property")
+  var runs = List<List<Char>>()
+  for range in ranges.chunks(2) {
+    var run = List<Char>()
+    for code in range[0]..=range[1] {
+      char = Char.of(u32(code)) else panic("these ranges have no surrogates")
+      if not char.is_unsafe_to_print() { run.push(char) }
+    }
+
+    if not run.is_empty() { runs.push(run) }
+  }
+
+  runs
+}
+
+const spaces = runs_of("White_Space")
+const unseen = runs_of("Default_Ignorable_Code_Point")
+
+test "every kind of space is a space, and every invisible character is nothing" {
+  for space in spaces.flatten() {
+    expect lacking("squash{space}|A B|2026|+A{space}B|{space}bag|-|pure") == []
+    expect lacking("squash|AB|2026|+A{space}B|bag|-|pure").size == 1
+  }
+
+  for char in unseen.flatten() {
+    expect lacking("ma{char}\u{302}che|AB|2026|+A{char}B|cage{char}|-|pure") == []
+    expect lacking("squash|A B|2026|+A{char}B|bag|-|pure").size == 1
+  }
+}
+
+// Up to two characters from these runs.
+fn a_few(runs: [List<Char>], edit rng: random.Rng) -> Text {
+  var text = ""
+  for _ in 0..rng.below(3) {
+    run = runs[rng.below(runs.size)]
+    text.push_char(run[rng.below(run.size)])
+  }
+
+  text
+}
+
+// The same name, with invisible characters anywhere, and other spaces around its words.
+fn disguised(name: Str, edit rng: random.Rng) -> Text {
+  var text = a_few(spaces, edit rng)
+  for char in name.chars {
+    text.add(a_few(unseen, edit rng))
+    if char == ' ' {
+      text.add("{a_few(spaces, edit rng)}\u{a0}{a_few(unseen + spaces, edit rng)}")
+    } else {
+      text.push_char(char)
+    }
+  }
+
+  text.add(a_few(unseen + spaces, edit rng))
+
+  // A name that begins with a byte-order mark is malformed, so that never comes first.
+  if text.trim().starts_with("\u{feff}") { "\u{200b}{text}" } else { text }
+}
+
+// Each of these is a different name.
+table Word | text: Str {
+  spaced   | "pe\u{302}che de vigne"
+  joined   | "pe\u{302}chede vigne"
+  plain    | "peche de vigne"
+}
+
+data Grown { crop: Word, method: Word, variety: Word, source: Word, is_known: Bool }
+type Covered = List<(Word, Word)> where it.size <= 4
+
+test "what can't be seen never decides a claim, in the lot or in the table" (
+  rows: Covered,
+  grown: Grown,
+  seed: Int,
+) {
+  var rng = random.new(seed), text = "crop,method,min_distance\n"
+  for (crop, method) in rows {
+    text.add("{disguised(crop.text, edit rng)},{disguised(method.text, edit rng)},any\n")
+  }
+
+  if Set.of(rows).size < rows.size {
+    expect Table.read(text) fails isolation.BadTable { problem: :repeated, .. }
+    return
+  }
+
+  crop = disguised(grown.crop.text, edit rng)
+  variety = disguised(grown.variety.text, edit rng)
+  source = "{if grown.is_known { "+" } else { "?" }}{disguised(grown.source.text, edit rng)}"
+  method = disguised(grown.method.text, edit rng)
+  found = shortfalls(Table.read(text), label.read("{crop}|{variety}|2026|{source}|{method}|-|pure"))
+  expect found.any(shortfall => shortfall is :foreign_pollen(_)) == (grown.source != grown.variety)
+  expect found.all(shortfall => shortfall is :foreign_pollen(_))
+    == rows.has((grown.crop, grown.method))
 }
