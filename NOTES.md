@@ -20,11 +20,6 @@
   is a possible source named "+Acorn". If that label's `?` wears off, Acorn becomes a known source,
   and `?-` becomes "none recorded". Any other source that loses its `?` is malformed. The
   alternative is to call both names malformed.
-- **Should names match when they differ only in characters that can't be seen?** Today they don't.
-  A pasted "hand pollination" with a no-break space, or "squash" with a zero-width one, has its
-  claim refused as not in the table, which seems to list it. A table can likewise have two rows that
-  look the same. The alternative is to ignore such characters when matching, which would let more
-  claims through.
 
 ## Rules that must always hold
 1. A pollen source that I recorded as known, possible or unknown stays exactly that, however often
@@ -37,10 +32,16 @@
 5. If my record does support the claim, or I make none, my lot isn't refused.
 6. When a claim is refused, I'm told everything that was lacking.
 7. A malformed label, record or table is pointed out, and never guessed at.
+8. Adding a character that can't be seen to a name, or changing the kind or number of spaces between
+   its words, never changes whether a well-formed lot's claim is refused.
 
 ## Other rules that a user would notice
-- Crops, methods and varieties are matched without regard to capitals, or to how an accent was
-  typed. Nothing else is matched loosely, so "bag" isn't "bagged". Names are written back as typed.
+- To match crops, methods, varieties and sources, in lots and in the table, Unicode's
+  default-ignorable characters are left out first. Then any run of spaces, of any kind, counts as one
+  plain space, and as nothing at either end. Capitals, and how an accent was typed, don't matter.
+  Nothing else is matched loosely, so "handpollination" isn't "hand pollination".
+- Names are written back as typed, and are well formed or not as typed. So a tab or a change of
+  direction inside a name is malformed, though matching would pass over it.
 - A byte-order mark is ignored at the start of a file. A name that begins with one is malformed.
 - A name with nothing to see in it, such as a lone zero-width space, is malformed like an empty one.
 - A lot with no recorded pollen source may be called pure if its isolation meets the table. "None
@@ -67,5 +68,5 @@
   that leaves a label well formed goes unnoticed.
 - If output can't be written, as on a full disk, the run stops before it waits for more input.
 - One bad row stops the whole table from being used. That includes a blank minimum, and a second row
-  for the same crop and method. Just one fault is reported, and a fault in the CSV itself, such as
-  an unclosed quote, comes first.
+  whose crop and method match an earlier one's. Just one fault is reported, and a fault in the CSV
+  itself, such as an unclosed quote, comes first.

@@ -60,7 +60,8 @@ use your own.
     squash,hand pollination,any
 
 A purity claim needs a row for the lot's crop and method, at least that row's distance, and no
-pollen source that's unknown or of another variety.
+pollen source that's unknown or of another variety. Names match whatever their capitals, the kind or
+number of spaces between their words, and any characters that can't be seen.
 
     $ echo 'squash|Delicata|2026|?Acorn|distance|200m|pure' |
         tmp/seedlabel read --table examples/isolation.csv

@@ -1,10 +1,9 @@
 // The user's table of the methods and distances that support purity for each crop.
 import csv
-import unicode
 import ./distance { Distance, spells }
-import ./lot { Name }
+import ./lot { Name, match_key }
 
-// Crops and methods are keyed by `unicode.name_key`, so capitals don't matter.
+// Crops and methods are keyed by `match_key`, so names that look alike share a row.
 pub data Table { crops: Map<Text, Map<Text, Minimum>> }
 
 pub type Minimum = any_distance | at_least(Distance)
@@ -87,8 +86,8 @@ fn Table.add_row(edit self, row: [Text]) {
   if Name.of(crop) is none or Name.of(method) is none { fail Problem.bad_name }
   required = read_minimum(row[2].trim())
 
-  edit methods = @crops.get_or_insert(unicode.name_key(crop), Map())
-  key = unicode.name_key(method)
+  edit methods = @crops.get_or_insert(match_key(crop), Map())
+  key = match_key(method)
   if methods.has(key) { fail Problem.repeated }
   methods[key] = required
 }
@@ -162,7 +161,7 @@ pub spec fn is_for(row: [Text], crop_key: Text, method_key: Text) -> Bool {
   row.size == 3 and key_of(row[0]) == crop_key and key_of(row[1]) == method_key
 }
 
-spec fn key_of(cell: Str) -> Text { unicode.name_key(cell.trim()) }
+spec fn key_of(cell: Str) -> Text { match_key(cell.trim()) }
 
 pub spec fn says_minimum(text: [u8], minimum: Minimum) -> Bool {
   match minimum {

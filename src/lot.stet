@@ -45,6 +45,22 @@ fn is_visible(char: Char) -> Bool {
   not char.is_space() and not unicode.is_default_ignorable(char)
 }
 
+// Two names match when they have the same key. What can't be seen is left out first, since it may
+// come between two spaces, or between a letter and its accent.
+pub fn match_key(name: Str) -> Text {
+  // Most names have nothing to leave out, and this saves copying them.
+  if name.bytes.all(byte => byte is ' '..='~') and not name.contains("  ") {
+    return unicode.name_key(name)
+  }
+
+  var seen = ""
+  for char in name.chars {
+    if not unicode.is_default_ignorable(char) { seen.push_char(char) }
+  }
+
+  unicode.name_key(unicode.words(seen).join(" "))
+}
+
 // Whether a second source could begin inside this name, after a comma that's been lost. The space
 // may have been lost too, so the words needn't stand alone. A name may still begin with "+" or
 // "unknown", and have the word "Unknown" or "Impossible".

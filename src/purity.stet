@@ -1,8 +1,7 @@
 // Decides whether a lot's growing record supports its claim to be pure.
-import unicode
 import ./distance { Distance, spells }
 import ./isolation { Table, holds_rows, is_for }
-import ./lot { Lot, Source }
+import ./lot { Lot, Source, match_key }
 
 // One thing that's lacking.
 pub type Shortfall =
@@ -33,7 +32,7 @@ pub fn shortfalls(rules: Table, lot: Lot) -> List<Shortfall> {
 
   if not lot.is_claimed_pure { return [] }
 
-  variety = unicode.name_key(lot.variety)
+  variety = match_key(lot.variety)
   foreign = lot.pollen.filter(source => is_foreign(source, variety))
   var found = foreign.map(source => Shortfall.foreign_pollen(source))
   if isolation_shortfall(rules, lot) is some(shortfall) { found.insert(0, shortfall) }
@@ -41,9 +40,8 @@ pub fn shortfalls(rules: Table, lot: Lot) -> List<Shortfall> {
 }
 
 fn isolation_shortfall(rules: Table, lot: Lot) -> Shortfall? {
-  methods = rules.crops.get(unicode.name_key(lot.crop)) else return :crop_not_covered
-  minimum =
-    methods.get(unicode.name_key(lot.method)) else return :method_not_covered(methods.keys())
+  methods = rules.crops.get(match_key(lot.crop)) else return :crop_not_covered
+  minimum = methods.get(match_key(lot.method)) else return :method_not_covered(methods.keys())
 
   :at_least(needed) = minimum else return none
   recorded = lot.distance else return :no_distance(needed)
@@ -53,7 +51,7 @@ fn isolation_shortfall(rules: Table, lot: Lot) -> Shortfall? {
 // Whether this pollen was, or may have been, from another variety.
 fn is_foreign(source: Source, variety_key: Str) -> Bool {
   match source {
-    :known(name) | :possible(name) => unicode.name_key(name) != variety_key
+    :known(name) | :possible(name) => match_key(name) != variety_key
     :unknown => true
   }
 }
@@ -76,7 +74,7 @@ spec fn is_isolated(rules: Table, lot: Lot) -> Bool {
 }
 
 spec fn row_for(rules: Table, lot: Lot) -> isolation.Minimum? {
-  (try rules.crops.get(unicode.name_key(lot.crop))).get(unicode.name_key(lot.method))
+  (try rules.crops.get(match_key(lot.crop))).get(match_key(lot.method))
 }
 
 spec fn microns(distance: Distance) -> Int {
@@ -88,16 +86,16 @@ spec fn microns(distance: Distance) -> Int {
 
 spec fn is_own_variety(lot: Lot, source: Source) -> Bool {
   match source {
-    :known(name) | :possible(name) => unicode.name_key(name) == unicode.name_key(lot.variety)
+    :known(name) | :possible(name) => match_key(name) == match_key(lot.variety)
     :unknown => false
   }
 }
 
 spec fn is_true(rules: Table, lot: Lot, shortfall: Shortfall) -> Bool {
   match shortfall {
-    :crop_not_covered => not rules.crops.has(unicode.name_key(lot.crop))
+    :crop_not_covered => not rules.crops.has(match_key(lot.crop))
     :method_not_covered(covered) => row_for(rules, lot) is none
-      and rules.crops.get(unicode.name_key(lot.crop)) is some(methods)
+      and rules.crops.get(match_key(lot.crop)) is some(methods)
       and covered == methods.keys()
     :no_distance(needed) => row_for(rules, lot) == :at_least(needed) and lot.distance is none
     :too_close(recorded, needed) => row_for(rules, lot) == :at_least(needed)
@@ -115,15 +113,15 @@ pub proof fn follows_the_file(rules: Table, rows: List<List<Text>>, lot: Lot) {
   require holds_rows(rules, rows)
 
   // These only rule out a name that's too long for any memory.
-  require unicode.name_key(lot.crop) returns _, unicode.name_key(lot.method) returns _
+  require match_key(lot.crop) returns _, match_key(lot.method) returns _
   require every row in rows {
-    every cell in row { unicode.name_key(cell.trim()) returns _ }
+    every cell in row { match_key(cell.trim()) returns _ }
   }
 
   claim is_isolated(rules, lot) == any row in rows { supports(row, lot) }
 
-  crop = unicode.name_key(lot.crop)
-  method = unicode.name_key(lot.method)
+  crop = match_key(lot.crop)
+  method = match_key(lot.method)
   prove row_for(rules, lot) == rules.minimum(crop, method)
   prove if row_for(rules, lot) is not none {
     any row in rows { is_for(row, crop, method) }
@@ -135,7 +133,7 @@ pub proof fn follows_the_file(rules: Table, rows: List<List<Text>>, lot: Lot) {
 }
 
 spec fn supports(row: [Text], lot: Lot) -> Bool {
-  is_for(row, unicode.name_key(lot.crop), unicode.name_key(lot.method))
+  is_for(row, match_key(lot.crop), match_key(lot.method))
     and (row[2].trim() == "any" or any needed: Distance {
       spells(row[2].trim(), needed)
         and lot.distance is some(recorded)

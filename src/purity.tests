@@ -118,6 +118,7 @@ const unseen = runs_of("Default_Ignorable_Code_Point")
 test "every kind of space is a space, and every invisible character is nothing" {
   for space in spaces.flatten() {
     expect lacking("squash{space}|A B|2026|+A{space}B|{space}bag|-|pure") == []
+    expect lacking("squash|A B|2026|+A{space}{space}B|bag|-|pure") == []
     expect lacking("squash|AB|2026|+A{space}B|bag|-|pure").size == 1
   }
 
