@@ -274,6 +274,79 @@ test "two rows that look alike spoil the table" with scenarios {
   })
 }
 
+// ## Names that pass for a doubt
+
+const how_to_say_unknown =
+  `a source can't be named "unknown" (write ?? on a label, or just unknown in a record)`
+
+test "a label's source can't be named Unknown, with or without a claim" with scenarios {
+  input = """
+    squash|Unknown|2026|+Unknown|distance|800m|pure
+    squash|Unknown|2026|?UNKNOWN|distance|800m|pure
+    squash|Delicata|2026|+Acorn,+Unknown\u{200b}|none|-|-
+    squash|Unknown|2026|??,?Unknown Red|none|-|-
+
+    """
+
+  stdout = """
+    Crop: squash
+    Variety: Unknown
+    Harvest year: 2026
+    Pollen: unknown, possible Unknown Red
+    Isolation: none
+    Distance: not recorded
+    Purity: not claimed
+
+    """
+
+  stderr = """
+    stdin:1: malformed label: {how_to_say_unknown}
+      squash|Unknown|2026|+Unknown|distance|800m|pure
+                          ^^^^^^^^
+    stdin:2: malformed label: {how_to_say_unknown}
+      squash|Unknown|2026|?UNKNOWN|distance|800m|pure
+                          ^^^^^^^^
+    stdin:3: malformed label: {how_to_say_unknown}
+      squash|Delicata|2026|+Acorn,+Unknown\u{200b}|none|-|-
+                           ^^^^^^^^^^^^^^^
+
+    """
+
+  with_tool(() => {
+    expect run_with_rows("read", squash_rows, input)
+      == CommandResult { exit_code: 1, stdout, stderr }
+  })
+}
+
+test "a record's source can't be named unknown, though its variety can" with scenarios {
+  input = """
+    Crop: squash
+    Variety: Delicata
+    Harvest year: 2026
+    Pollen: known unknown
+    Isolation: none
+    Distance: not recorded
+    Purity: not claimed
+
+    Crop: squash
+    Variety: Unknown
+    Harvest year: 2026
+    Pollen: none recorded
+    Isolation: distance
+    Distance: 800 m
+    Purity: claimed
+
+    """
+
+  with_tool(() => {
+    expect run_with_rows("write", squash_rows, input) == CommandResult {
+      exit_code: 1,
+      stdout: "squash|Unknown|2026|-|distance|800m|pure\n",
+      stderr: "stdin:4: malformed record: {how_to_say_unknown}\n  Pollen: known unknown\n",
+    }
+  })
+}
+
 // ## Whole runs against a model
 
 type Kind = doubtful | pure | unsupported | lost_comma | padded_year
