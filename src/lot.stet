@@ -148,6 +148,11 @@ pub fn read_distance(text: Str) -> Distance {
   Distance.read(text) else fail BadField { field: :distance }
 }
 
+// However it's spelled, pollen that nobody can name never passes for a known or a possible source.
+pub proof fn is_never_named_unknown(source: Source) {
+  claim if source is :known(name) | :possible(name) { match_key(name) != "unknown" }
+}
+
 // A word of the record's notation never follows a space in a source's name.
 pub proof fn has_no_word(name: SourceName, at: Int) {
   claim if 0 < at < name.size and name[at - 1] == ' ' {

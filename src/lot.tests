@@ -91,3 +91,17 @@ test "a year is written in full" {
 test "a year with a leading zero is malformed, and isn't rewritten" {
   expect read_year(each("02026", "002026")) fails BadField { field: :year }
 }
+
+test "no spelling of unknown is a source's name" (letters: [(Bool, u8); 7], ends: [u8; 2]) {
+  unseen = ["", "\u{200b}", "\u{ad}", "\u{2060}\u{fe0f}"]
+  padding = ["", "\u{a0}", "\u{3000} \u{200b}", "\u{200d}"]
+  var name: Text = padding[ends[0] % 4]
+  for at, (is_upper, after) in letters {
+    name.push(if is_upper { "UNKNOWN"[at] } else { "unknown"[at] })
+    name.add(unseen[after % 4])
+  }
+
+  name.add(padding[ends[1] % 4])
+  expect read_source_name(name) fails _
+  expect read_name(name, :variety) == name
+}

@@ -105,6 +105,11 @@ spec fn is_true(rules: Table, lot: Lot, shortfall: Shortfall) -> Bool {
   }
 }
 
+// Two plants that nobody can name needn't be of one variety, so no source is such a lot's own.
+pub proof fn unknown_is_no_variety(lot: Lot, source: Source) {
+  claim if match_key(lot.variety) == "unknown" { not is_own_variety(lot, source) }
+}
+
 // ## The same rule, in terms of the user's file
 
 // A lot counts as isolated exactly when some row of the file says that it is. `Table.read`
