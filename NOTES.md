@@ -9,10 +9,6 @@
 - **Is it right to turn down a source named "Sugar+" or "well-known Acorn"?** Such a name looks like
   two sources that have lost their comma, so the program calls it malformed, and doesn't guess. A
   label that already has one needs it respelled, as "Sugar Plus" or "Well-Known Acorn".
-- **Should a source that's named "Unknown" count as an unknown source?** Today it's a name like any
-  other. So `squash|Unknown|2026|+Unknown|distance|800m|pure` passes as pollinated by its own
-  variety, though the volunteer may have meant that nobody knows either. The alternative is to call
-  that name malformed, and ask for `??`.
 - **Should a doubt in other words be turned down?** `known Acorn (maybe)` and `known Delicata
   Possible Acorn` are each one known source, with the words kept in its name. The alternative is a
   longer list of forbidden words, in any capitals, which would turn down some real names too.
@@ -34,6 +30,7 @@
 7. A malformed label, record or table is pointed out, and never guessed at.
 8. Adding a character that can't be seen to a name, or changing the kind or number of spaces between
    its words, never changes whether a well-formed lot's claim is refused.
+9. A source that's called just "unknown" never counts as a known one, or as the lot's own variety.
 
 ## Other rules that a user would notice
 - To match crops, methods, varieties and sources, in lots and in the table, Unicode's

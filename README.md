@@ -41,8 +41,13 @@ A label has seven fields with `|` between them, and a record has a line for each
 
 A name can't be blank, or contain `|` or control characters. A source's name can't contain `,`, `;`,
 `?`, `+`, another keyboard's form of those such as `？`, `known` or `possible` either, so that a lost
-comma or a misplaced doubt is noticed (NOTES.md has the exceptions). A malformed label is shown with
-the first faulty field underlined:
+comma or a misplaced doubt is noticed (NOTES.md has the exceptions).
+
+Nor can a source be named just "unknown", in any spelling that matches it, whether or not the lot
+claims purity. Write `??` on a label, or `unknown` in a record. A variety may be called "Unknown",
+and a source "Unknown Red".
+
+A malformed label is shown with the first faulty field underlined:
 
     $ echo 'kale|Lacinato|25|??|none|-|-' | tmp/seedlabel read --table examples/isolation.csv
     stdin:1: malformed label: Harvest year should be four digits, such as 2026
@@ -86,6 +91,8 @@ Proved, for every input and every table:
   Feet and meters are compared exactly.
 - **Purity.** In both directions, a well-formed lot is refused exactly when it claims purity without
   the support described above.
+- **"Unknown".** No known or possible source has a name that matches "unknown". So a lot whose
+  variety is "Unknown" is never pure if it lists any source.
 - **Reasons.** Each reason for a refusal is true. They include the lack of isolation, if there is
   one, and every source that stands against the claim. The refusal's text has a line for each.
 - **A whole run.** Only a bad table, or a failure to read or write, stops a run early. Otherwise

@@ -2,7 +2,7 @@
 import ./convert { Refusal }
 import ./isolation { Table }
 import ./label { WrongFieldCount }
-import ./lot { BadField, Lot }
+import ./lot { BadField, Lot, NamedUnknown }
 import ./messages
 import ./purity { is_honest }
 import ./record { BadLayout }
@@ -102,6 +102,7 @@ fn convert_label(rules: Table, text: Str, line: Int) -> Text {
       Refusal(refused) => messages.refusal(refused)
       WrongFieldCount(count) => messages.wrong_field_count(text, count.found)
       BadField(bad) => messages.bad_label_field(text, bad.field)
+      NamedUnknown(_) => messages.named_unknown_on_label(text)
     }
 
     fail Complaint { line, message }
@@ -129,6 +130,10 @@ fn convert_record(rules: Table, lines: [Text], first_line: Int) -> Text {
       BadField(bad) => {
         found = record.find_line(lines, bad.field) else panic("a bad value has a line")
         (found, messages.bad_record_field(lines[found], bad.field))
+      }
+      NamedUnknown(_) => {
+        found = record.find_line(lines, :pollen) else panic("a source has a line")
+        (found, messages.named_unknown_in_record(lines[found]))
       }
     }
 

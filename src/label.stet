@@ -179,7 +179,7 @@ pub proof fn never_merges(first: [u8], gap: [u8], second: [u8], a: Source, b: So
   claim not says_source(first + gap + second, one)
 
   prove (first + gap + second)[1..] == first[1..] + gap + second
-  prove first[1..].trim() != ""
+  prove first[1..].trim() != "" by { cases a }
 
   survives_trim(first[1..], gap, second, 1)
 }

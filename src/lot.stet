@@ -26,7 +26,8 @@ pub type SourceName = Text
     not it.has(';'),
     not it.has('?'),
     not has_source_mark(it),
-    not has_mark_of_another_script(it)
+    not has_mark_of_another_script(it),
+    not is_called_unknown(it)
 
 // A reader drops this from the start of a file, which is where the first label's crop goes.
 pub const byte_order_mark = "\u{feff}"
@@ -60,6 +61,8 @@ pub fn match_key(name: Str) -> Text {
 
   unicode.name_key(unicode.words(seen).join(" "))
 }
+
+fn is_called_unknown(name: Str) -> Bool { match_key(name) == "unknown" }
 
 // Whether a second source could begin inside this name, after a comma that's been lost. The space
 // may have been lost too, so the words needn't stand alone. A name may still begin with "+" or
@@ -110,6 +113,9 @@ pub table Field | heading: Str {
 // The text in this field doesn't follow the notation.
 pub data BadField { field: Field }
 
+// A known or a possible source has "unknown" for its name.
+pub data NamedUnknown {}
+
 pub fn read_name(text: Str, field: Field) -> Name {
   claim every name: Name {
     if text == name { succeeds and result == name }
@@ -127,7 +133,9 @@ pub fn read_source_name(text: Str) -> SourceName {
 
   claim if succeeds { result == text }
 
-  SourceName.of(text) else fail BadField { field: :pollen }
+  if SourceName.of(text) is some(name) { return name }
+  if is_called_unknown(text) { fail NamedUnknown {} }
+  fail BadField { field: :pollen }
 }
 
 pub fn read_year(text: Str) -> Year {

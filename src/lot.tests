@@ -77,7 +77,8 @@ test "a source's name may be in any script, with its other punctuation" {
 }
 
 test "a source's name may resemble a mark" {
-  name = each("Unknown", "Great Unknown Red", "unknown bean", "Mission Impossible", "Well-Known")
+  name =
+    each("Unknown Red", "Great Unknown Red", "unknown bean", "Mission Impossible", "Well-Known")
   expect read_source_name(name) == name
 }
 
@@ -102,6 +103,6 @@ test "no spelling of unknown is a source's name" (letters: [(Bool, u8); 7], ends
   }
 
   name.add(padding[ends[1] % 4])
-  expect read_source_name(name) fails _
+  expect read_source_name(name) fails NamedUnknown {}
   expect read_name(name, :variety) == name
 }

@@ -72,17 +72,31 @@ pub fn wrong_field_count(label: Str, found: Size) -> Text {
     + "crop|variety|year|pollen|isolation|distance|purity\n{quoted(label)}"
 }
 
-// The label has to have all of its fields.
 pub fn bad_label_field(label: Str, field: Field) -> Text {
+  "malformed label: {field.heading} should be {expected_in_label(field)}\n{underlined(label, field)}"
+}
+
+// The label has to have all of its fields.
+fn underlined(label: Str, field: Field) -> Text {
   widths = printf.replace_control_chars(label).split('|').map(text => unicode.display_width(text))
   indent = " ".repeat(widths[..Int(field)].sum(width => width + 1))
   underline = "^".repeat(max(widths[Int(field)], 1))
-  "malformed label: {field.heading} should be {expected_in_label(field)}\n"
-    + "{quoted(label)}\n{quoted(indent + underline)}"
+  "{quoted(label)}\n{quoted(indent + underline)}"
 }
 
 pub fn bad_record_field(line: Str, field: Field) -> Text {
   "malformed record: {field.heading} should be {expected_in_record(field)}\n{quoted(line)}"
+}
+
+const named_unknown =
+  `a source can't be named "unknown" (write ?? on a label, or just unknown in a record)`
+
+pub fn named_unknown_on_label(label: Str) -> Text {
+  "malformed label: {named_unknown}\n{underlined(label, :pollen)}"
+}
+
+pub fn named_unknown_in_record(line: Str) -> Text {
+  "malformed record: {named_unknown}\n{quoted(line)}"
 }
 
 pub fn bad_layout(lines: [Text], problem: BadLayout) -> Text {

@@ -379,6 +379,8 @@ proof fn splits_into_sources(pollen: [Source]) {
   }
 }
 
+proof fn source_says_itself(source: Source) { claim says_source(source_text(source), source) }
+
 pub proof fn says_itself(lot: Lot) {
   claim says(record_lines(lot), lot)
 
@@ -407,7 +409,10 @@ pub proof fn says_itself(lot: Lot) {
   }
 
   splits_into_sources(lot.pollen)
-  prove every source in lot.pollen { says_source(source_text(source), source) }
+  prove every source in lot.pollen { says_source(source_text(source), source) } by {
+    source_says_itself(source)
+  }
+
   prove says_pollen(pollen_text(lot.pollen), lot.pollen)
   if lot.distance is some(recorded) { spells_itself(recorded) }
   prove says_distance(distance_text(lot.distance), lot.distance)
