@@ -274,7 +274,7 @@ test "two rows that look alike spoil the table" with scenarios {
   })
 }
 
-// ## Names that pass for a doubt
+// ## Names that could hide a doubt
 
 const how_to_say_unknown =
   `a source can't be named "unknown" (write ?? on a label, or just unknown in a record)`
@@ -343,6 +343,56 @@ test "a record's source can't be named unknown, though its variety can" with sce
       exit_code: 1,
       stdout: "squash|Unknown|2026|-|distance|800m|pure\n",
       stderr: "stdin:4: malformed record: {how_to_say_unknown}\n  Pollen: known unknown\n",
+    }
+  })
+}
+
+test "a label that would be more certain without one of its ? is malformed" with scenarios {
+  input = """
+    squash|Delicata|2026|?+Acorn|none|-|-
+    squash|Delicata|2026|?-|none|-|-
+    squash|Delicata|2026|++Acorn|none|-|-
+    squash|Delicata|2026|?-7,+Well-Known|none|-|-
+
+    """
+
+  stdout = """
+    Crop: squash
+    Variety: Delicata
+    Harvest year: 2026
+    Pollen: possible -7, known Well-Known
+    Isolation: none
+    Distance: not recorded
+    Purity: not claimed
+
+    """
+
+  with_tool(() => {
+    run = run_with_rows("read", squash_rows, input)
+    expect (run.exit_code, run.stdout) == (1, stdout)
+    for line in 1..=3 {
+      expect run.stderr.contains("stdin:{line}: malformed label: Pollen should")
+    }
+  })
+}
+
+test "such a label is never written from a record" with scenarios {
+  input = ["possible +Acorn", "known -", "known Acorn (maybe)"].map(pollen => """
+    Crop: squash
+    Variety: Delicata
+    Harvest year: 2026
+    Pollen: {pollen}
+    Isolation: none
+    Distance: not recorded
+    Purity: not claimed
+
+    """)
+
+  with_tool(() => {
+    run = run_with_rows("write", squash_rows, input.join("\n"))
+    expect (run.exit_code, run.stdout) == (1, "squash|Delicata|2026|+Acorn (maybe)|none|-|-\n")
+    for line in [4, 12] {
+      expect run.stderr.contains("stdin:{line}: malformed record: Pollen should")
     }
   })
 }
