@@ -172,6 +172,13 @@ pub proof fn keeps_a_doubt(text: [u8], pollen: List<Source>) {
   }
 }
 
+// A good label that loses any one "?" from its pollen, which is its fourth field, says no lot.
+pub proof fn shows_a_lost_doubt(before: [u8], after: [u8], lot: Lot, other: Lot) {
+  require says(before + "?" + after, lot), before.parts('|').size == 4
+
+  claim not says(before + after, other)
+}
+
 // Two sources that have lost the comma between them never pass for one.
 pub proof fn never_merges(first: [u8], gap: [u8], second: [u8], a: Source, b: Source, one: Source) {
   require says_source(first, a), says_source(second, b)

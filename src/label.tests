@@ -56,6 +56,21 @@ test "a label that loses one mark of doubt is malformed" {
   }
 }
 
+test "no good pollen of up to five signs is still good once it loses a ?" {
+  var texts: List<Text> = [""]
+  for _ in 0..5 {
+    texts = texts.flat_map(text => "?+-, A".char_list().map(sign => "{text}{sign}"))
+    for pollen in texts {
+      _ = read("squash|Delicata|2026|{pollen}|bag|-|-") catch _ { continue }
+      for at, byte in pollen.bytes {
+        if byte != '?' { continue }
+        worn = pollen[..at] + pollen[at + 1..]
+        expect read("squash|Delicata|2026|{worn}|bag|-|-") fails BadField { field: :pollen }
+      }
+    }
+  }
+}
+
 test "a label that loses a comma is malformed" {
   first = each("+Delicata", "?Delicata", "??")
   second = each("+Acorn", "?Acorn", "??")
