@@ -12,10 +12,6 @@
 - **Should a doubt in other words be turned down?** `known Acorn (maybe)` and `known Delicata
   Possible Acorn` are each one known source, with the words kept in its name. The alternative is a
   longer list of forbidden words, in any capitals, which would turn down some real names too.
-- **Should a source's name be allowed to begin with `+`, or to be `-`?** Today it is, so `?+Acorn`
-  is a possible source named "+Acorn". If that label's `?` wears off, Acorn becomes a known source,
-  and `?-` becomes "none recorded". Any other source that loses its `?` is malformed. The
-  alternative is to call both names malformed.
 
 ## Rules that must always hold
 1. A pollen source that I recorded as known, possible or unknown stays exactly that, however often
@@ -31,6 +27,7 @@
 8. Adding a character that can't be seen to a name, or changing the kind or number of spaces between
    its words, never changes whether a well-formed lot's claim is refused.
 9. A source that's called just "unknown" never counts as a known one, or as the lot's own variety.
+10. A good label that loses any one `?` from its pollen is malformed.
 
 ## Other rules that a user would notice
 - To match crops, methods, varieties and sources, in lots and in the table, Unicode's
@@ -47,8 +44,10 @@
 - Everything between a source's mark and the next comma is its name, so "known Acorn or Delicata" is
   one known source.
 - A source's name can't contain `+`, `known` or `possible`, since that's how a lost comma looks. But
-  it may begin with `+` or `unknown`, and contain `Unknown` or `Impossible`. Only lower case counts,
-  so "Well-Known" is a name.
+  a longer name may begin with `unknown`, and contain `Unknown` or `Impossible`. Only lower case
+  counts, so "Well-Known" is a name.
+- A source's name can't be just `-`, as typed. `-7` is a name, and so is a `-` with an invisible
+  character beside it, which is never read as "none recorded".
 - Nor can a source's name contain another keyboard's `?`, `,`, `;` or `+`. That covers their
   full-width and other Unicode forms, `¿`, `、`, the emoji, and the Arabic, Armenian, Ethiopic and
   Greek marks. Such a lot is malformed: only the plain marks separate sources or record a doubt.

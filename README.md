@@ -41,7 +41,8 @@ A label has seven fields with `|` between them, and a record has a line for each
 
 A name can't be blank, or contain `|` or control characters. A source's name can't contain `,`, `;`,
 `?`, `+`, another keyboard's form of those such as `？`, `known` or `possible` either, so that a lost
-comma or a misplaced doubt is noticed (NOTES.md has the exceptions).
+comma or a misplaced doubt is noticed (NOTES.md has the exceptions). It can't be just `-`, or a
+worn `?-` would say that none was recorded.
 
 Nor can a source be named just "unknown", in any spelling that matches it, whether or not the lot
 claims purity. Write `??` on a label, or `unknown` in a record. A variety may be called "Unknown",
@@ -84,6 +85,7 @@ Proved, for every input and every table:
   has a plain `?` anywhere in it is never read as all known.
 - **A lost comma.** Two sources on a label never pass for one. Nor do two in a record, if there's
   still a space between them.
+- **A lost `?`.** A good label that loses any one `?` from its pollen is malformed.
 - **Converting.** A label or a record, as this program writes it, reads back as exactly the same
   lot. So converting there and back gives the same label again, however often it's done.
 - **The table.** A file is accepted exactly when it's CSV with the right header, good rows, and no

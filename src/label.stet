@@ -3,12 +3,12 @@
 //     squash|Delicata|2026|+Delicata,?Acorn,??|distance|200m|-
 //
 // Every field has to be there, and every source has a mark. So if a label is cut short or loses a
-// "?", it becomes malformed, and not more certain. The exceptions are a possible source whose name
-// is "-" or begins with "+", which NOTES.md asks about.
+// "?", it becomes malformed, and not more certain.
 import ./distance { Distance, compact_text, spells, spells_itself }
 import ./lot { BadField, Field, Lot, Source }
 import ./separated {
-  is_in_a_part, is_not_trimmed_off, is_item, is_line, joins_into_item, splits_back, survives_trim,
+  is_in_a_part, is_not_trimmed_off, is_item, is_line, joins_into_item, parts_around, splits_back,
+  survives_trim, trim_keeps_parts,
 }
 
 pub data WrongFieldCount { found: Size }
@@ -177,6 +177,56 @@ pub proof fn shows_a_lost_doubt(before: [u8], after: [u8], lot: Lot, other: Lot)
   require says(before + "?" + after, lot), before.parts('|').size == 4
 
   claim not says(before + after, other)
+
+  parts_around(before, "?", after, '|')
+  parts_around(before, "", after, '|')
+  pollen_needs_its_doubt(before.parts('|')[3], after.parts('|')[0], lot.pollen, other.pollen)
+}
+
+proof fn pollen_needs_its_doubt(before: [u8], after: [u8], pollen: [Source], other: [Source]) {
+  require says_pollen((before + "?" + after).trim(), pollen)
+
+  claim not says_pollen((before + after).trim(), other)
+
+  whole = before + "?" + after
+  worn = before + after
+  is_not_trimmed_off(whole, '?')
+  prove whole[before.size] == '?'
+  prove pollen.size > 0
+  trim_keeps_parts(whole, ',')
+  trim_keeps_parts(worn, ',')
+  parts_around(before, "?", after, ',')
+  parts_around(before, "", after, ',')
+
+  at = before.parts(',').size - 1
+  start = before.parts(',')[at]
+  end = after.parts(',')[0]
+  prove says_source((start + "?" + end).trim(), pollen[at])
+  source_needs_its_doubt(start, end, pollen[at])
+  prove worn.trim().parts(',')[at].trim() == (start + end).trim()
+  prove if worn.trim() == "-" { worn.trim().parts(',') == ["-"] }
+}
+
+proof fn source_needs_its_doubt(before: [u8], after: [u8], source: Source) {
+  require says_source((before + "?" + after).trim(), source)
+
+  spec worn = (before + after).trim()
+  claim worn != "-" and every other: Source { not says_source(worn, other) }
+
+  whole = (before + "?" + after).trim()
+  survives = before.trim_start() + "?" + after.trim_end()
+  prove whole == survives
+  prove worn == (before.trim_start() + after.trim_end()).trim()
+  prove whole[before.trim_start().size] == '?'
+  is_not_trimmed_off(whole[1..], '?')
+  match source {
+    :known(_) => { prove false }
+    :possible(name) => {
+      prove before.trim_start() == ""
+      prove worn == name
+    }
+    :unknown => { prove worn == "?" }
+  }
 }
 
 // Two sources that have lost the comma between them never pass for one.

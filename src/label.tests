@@ -40,7 +40,7 @@ test "every lot reads back, however it's spaced" (written: Lot, gaps: [u8; 5]) {
 }
 
 test "repeated and conflicting sources are kept as they are" {
-  label = "kale|Lacinato|2025|??,?A,+A,?A,??,?+B,+-,+unknown bean|none|-|-"
+  label = "kale|Lacinato|2025|??,?A,+A,?A,??,?-B,+--,+unknown bean|none|-|-"
   expect write(read(label)) == label
 }
 

@@ -20,11 +20,14 @@ pub type Name = Text where is_name(it)
 
 // Refusing these marks stops "Acorn?", "Acorn+Delicata" or "Acorn possible Delicata" from passing
 // for the name of one known source. A name goes into both forms, so it may have neither's marks.
+// Nor may it be "-", which "?-" would wear down to, or "unknown", which names no variety.
 pub type SourceName = Text
   where is_name(it),
     not it.has(','),
     not it.has(';'),
     not it.has('?'),
+    not it.has('+'),
+    it != "-",
     not has_source_mark(it),
     not has_mark_of_another_script(it),
     not is_called_unknown(it)
@@ -65,12 +68,11 @@ pub fn match_key(name: Str) -> Text {
 fn is_called_unknown(name: Str) -> Bool { match_key(name) == "unknown" }
 
 // Whether a second source could begin inside this name, after a comma that's been lost. The space
-// may have been lost too, so the words needn't stand alone. A name may still begin with "+" or
+// may have been lost too, so the words needn't stand alone. A name may still begin with
 // "unknown", and have the word "Unknown" or "Impossible".
 fn has_source_mark(name: [u8]) -> Bool {
   any at in 0..name.size {
     match name[at] {
-      '+' => at > 0
       'k' => name[at..].starts_with("known")
         and name[..at] != "un"
         and not name[..at].ends_with("Un")

@@ -70,6 +70,10 @@ test "a source's name can't hold a mark, on whichever keyboard it's typed" {
   }
 }
 
+test "a source's name can't have a + anywhere, or be just -" {
+  expect read_source_name(each("+Acorn", "+", "Sugar+", "-")) fails BadField { field: :pollen }
+}
+
 test "a source's name may be in any script, with its other punctuation" {
   name =
     each("Rouge Vif d’Étampes", "聖護院・丸（早生）", "Jalapeño ¡Olé!", "ملوخية", "ጤፍ", "Ծիրան")

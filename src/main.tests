@@ -108,7 +108,7 @@ test "a refused claim prints nothing for its lot, and the rest go on" with scena
 
 test "a malformed label is pointed out" with scenarios {
   stderr = """
-    stdin:3: malformed label: Pollen should be "-" or a list like "+Known,?Possible,??" (a name can't contain , ; ? + | "known" or "possible")
+    stdin:3: malformed label: Pollen should be "-" or a list like "+Known,?Possible,??" (a name can't contain , ; ? + | "known" or "possible", or be just "-")
       kale|Lacinato|2025|Siberian|none|-|-
                          ^^^^^^^^
     stdin:4: malformed label: it has 2 fields, but needs these 7: crop|variety|year|pollen|isolation|distance|purity

@@ -47,7 +47,7 @@ pub const not_utf8 = "this line isn't UTF-8 text"
 
 const a_name = "a name, with no | or control characters"
 const a_year = "four digits, such as 2026"
-const source_names = `(a name can't contain , ; ? + | "known" or "possible")`
+const source_names = `(a name can't contain , ; ? + | "known" or "possible", or be just "-")`
 
 table expected_in_label(field: Field) -> Text {
   :crop or :variety or :method => a_name

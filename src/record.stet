@@ -263,7 +263,7 @@ pub proof fn never_merges(first: [u8], gap: [u8], second: [u8], a: Source, b: So
     }
 
     prove second.starts_with(word)
-    prove first[start..].trim() != ""
+    prove first[start..].trim() != "" by { cases a }
     survives_trim(first[start..], gap, second, word.size)
     name = (first[start..] + gap + second).trim()
     at = offset_after(first[start..], gap)

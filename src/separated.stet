@@ -95,3 +95,56 @@ pub proof fn is_in_a_part(text: [u8], separator: u8, byte: u8) {
 pub proof fn is_not_trimmed_off(text: [u8], byte: u8) {
   claim if text.has(byte) and not is_whitespace(byte) { text.trim().has(byte) }
 }
+
+// Text with no separator in it lands in one part, between the ends of its neighbors.
+pub proof fn parts_around(before: [u8], middle: [u8], after: [u8], separator: u8) {
+  require not middle.has(separator)
+  decreases before.size
+
+  spec first = before.parts(separator)
+  spec last = after.parts(separator)
+  claim (before + middle + after).parts(separator)
+    == first[..first.size - 1] + [first[first.size - 1] + middle + last[0]] + last[1..]
+
+  end = before.find_or_end(separator)
+  if end < before.size {
+    parts_around(before[end + 1..], middle, after, separator)
+    parts_join(before[..end], separator, before[end + 1..])
+    parts_join(before[..end], separator, before[end + 1..] + middle + after)
+  } else {
+    next = after.find_or_end(separator)
+    if next < after.size {
+      parts_join(after[..next], separator, after[next + 1..])
+      parts_join(before + middle + after[..next], separator, after[next + 1..])
+    }
+  }
+}
+
+// If each part is going to be trimmed, trimming the whole first changes nothing.
+pub proof fn trim_keeps_parts(text: [u8], separator: u8) {
+  require not is_whitespace(separator)
+  decreases text.size
+
+  spec parts = text.parts(separator)
+  spec kept = text.trim().parts(separator)
+  claim kept.size == parts.size and every i, part in parts { kept[i].trim() == part.trim() }
+
+  if text.size > 0 and is_whitespace(text[0]) {
+    trim_keeps_parts(text[1..], separator)
+    parts_around("", text[..1], text[1..], separator)
+    drops_a_space(text[0], text[1..])
+    drops_a_space(text[0], text[1..].parts(separator)[0])
+  } else if text.size > 0 and is_whitespace(text[text.size - 1]) {
+    rest = text[..text.size - 1]
+    trim_keeps_parts(rest, separator)
+    parts_around(rest, text[text.size - 1..], "", separator)
+    drops_a_space(text[text.size - 1], rest)
+    drops_a_space(text[text.size - 1], rest.parts(separator)[rest.parts(separator).size - 1])
+  }
+}
+
+proof fn drops_a_space(space: u8, text: [u8]) {
+  require is_whitespace(space)
+
+  claim ([space] + text).trim() == text.trim() and (text + [space]).trim() == text.trim()
+}
