@@ -163,6 +163,7 @@ pub proof fn keeps_a_doubt(text: [u8], pollen: List<Source>) {
 
   claim any source in pollen { source is not :known(_) }
 
+  // The "?" is in one of the items, and neither a known source's mark nor its name can hold it.
   is_in_a_part(text, ',', '?')
   prove every i, item in text.parts(',') {
     if item.has('?') { pollen[i] is not :known(_) }
@@ -191,7 +192,6 @@ proof fn pollen_needs_its_doubt(before: [u8], after: [u8], pollen: [Source], oth
   whole = before + "?" + after
   worn = before + after
   is_not_trimmed_off(whole, '?')
-  prove whole[before.size] == '?'
   prove pollen.size > 0
   trim_keeps_parts(whole, ',')
   trim_keeps_parts(worn, ',')
@@ -213,14 +213,14 @@ proof fn source_needs_its_doubt(before: [u8], after: [u8], source: Source) {
   spec worn = (before + after).trim()
   claim worn != "-" and every other: Source { not says_source(worn, other) }
 
+  // What's left is a possible source's bare name, which has no mark, or half of "??".
   whole = (before + "?" + after).trim()
-  survives = before.trim_start() + "?" + after.trim_end()
-  prove whole == survives
+  prove whole == before.trim_start() + "?" + after.trim_end()
   prove worn == (before.trim_start() + after.trim_end()).trim()
   prove whole[before.trim_start().size] == '?'
   is_not_trimmed_off(whole[1..], '?')
   match source {
-    :known(_) => { prove false }
+    :known(_) => { prove false }  // It has no "?" to lose.
     :possible(name) => {
       prove before.trim_start() == ""
       prove worn == name

@@ -385,27 +385,21 @@ pub proof fn says_itself(lot: Lot) {
   claim says(record_lines(lot), lot)
 
   lines = record_lines(lot)
-  prove lines.size == 7
   prove every field: Field {
     lines[Int(field)] == line_text(field, value_text(lot, field))
   }
 
   prove every field: Field {
     every other: Field { gives(lines[Int(field)], other) == (other == field) }
-  } by {
-    cuts_at_heading(lot, field)
   }
 
   prove every at in 0..7 {
     every other: Field { gives(lines[at], other) == (Int(other) == at) }
-  } by {
-    prove Int(Field.all[at]) == at
   }
 
   prove has_distinct_headings(lines)
   prove every field: Field { given_value(lines, field) == value_text(lot, field) } by {
     cuts_at_heading(lot, field)
-    prove lines.find_where(line => gives(line, field)) == Int(field)
   }
 
   splits_into_sources(lot.pollen)
@@ -415,7 +409,6 @@ pub proof fn says_itself(lot: Lot) {
 
   prove says_pollen(pollen_text(lot.pollen), lot.pollen)
   if lot.distance is some(recorded) { spells_itself(recorded) }
-  prove says_distance(distance_text(lot.distance), lot.distance)
 }
 
 pub proof fn is_whole_lines(lot: Lot) {

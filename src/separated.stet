@@ -109,12 +109,10 @@ pub proof fn parts_around(before: [u8], middle: [u8], after: [u8], separator: u8
   end = before.find_or_end(separator)
   if end < before.size {
     parts_around(before[end + 1..], middle, after, separator)
-    parts_join(before[..end], separator, before[end + 1..])
     parts_join(before[..end], separator, before[end + 1..] + middle + after)
   } else {
     next = after.find_or_end(separator)
     if next < after.size {
-      parts_join(after[..next], separator, after[next + 1..])
       parts_join(before + middle + after[..next], separator, after[next + 1..])
     }
   }
