@@ -1,17 +1,7 @@
 # Notes
 
 ## Open questions about the spec
-- **Can a lot be called pure if its isolation meets the table, but it lists foreign pollen?** The
-  spec names only isolation as grounds for a refusal, but also says to refuse claims "that the
-  growing record doesn't support". The program takes the safer reading: it refuses the claim if any
-  source is unknown, or is a known or possible variety other than the lot's own. The same lot
-  converts once the claim is taken off.
-- **Is it right to turn down a source named "Sugar+" or "well-known Acorn"?** Such a name looks like
-  two sources that have lost their comma, so the program calls it malformed, and doesn't guess. A
-  label that already has one needs it respelled, as "Sugar Plus" or "Well-Known Acorn".
-- **Should a doubt in other words be turned down?** `known Acorn (maybe)` and `known Delicata
-  Possible Acorn` are each one known source, with the words kept in its name. The alternative is a
-  longer list of forbidden words, in any capitals, which would turn down some real names too.
+None.
 
 ## Rules that must always hold
 1. A pollen source that I recorded as known, possible or unknown stays exactly that, however often
@@ -45,7 +35,9 @@
   one known source.
 - A source's name can't contain `+`, `known` or `possible`, since that's how a lost comma looks. But
   a longer name may begin with `unknown`, and contain `Unknown` or `Impossible`. Only lower case
-  counts, so "Well-Known" is a name.
+  counts, so "Well-Known" is a name, while "well-known Acorn" and "Sugar+" are malformed. The words
+  are looked for as typed, so a soft hyphen after the "Un" of "Unknown Red" makes it malformed, and
+  one inside "possible" hides that word.
 - A source's name can't be just `-`, as typed. `-7` is a name, and so is a `-` with an invisible
   character beside it, which is never read as "none recorded".
 - Nor can a source's name contain another keyboard's `?`, `,`, `;` or `+`. That covers their

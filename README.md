@@ -48,6 +48,9 @@ Nor can a source be named just "unknown", in any spelling that matches it, wheth
 claims purity. Write `??` on a label, or `unknown` in a record. A variety may be called "Unknown",
 and a source "Unknown Red".
 
+Only the notation's own marks and words record a doubt. One in other words stays part of the name,
+so `known Acorn (maybe)` is a known source called "Acorn (maybe)".
+
 A malformed label is shown with the first faulty field underlined:
 
     $ echo 'kale|Lacinato|25|??|none|-|-' | tmp/seedlabel read --table examples/isolation.csv
@@ -66,8 +69,9 @@ use your own.
     squash,hand pollination,any
 
 A purity claim needs a row for the lot's crop and method, at least that row's distance, and no
-pollen source that's unknown or of another variety. Names match whatever their capitals, the kind or
-number of spaces between their words, and any characters that can't be seen.
+pollen source that's unknown or of another variety, however good the isolation. Names match whatever
+their capitals, the kind or number of spaces between their words, and any characters that can't be
+seen.
 
     $ echo 'squash|Delicata|2026|?Acorn|distance|200m|pure' |
         tmp/seedlabel read --table examples/isolation.csv
@@ -108,7 +112,8 @@ error. They don't rule out a panic, or running out of memory.
 
 Only tested:
 - Which characters a name may have, which spellings count as the same name, and which heading goes
-  with which field. The proofs take the program's own word for those.
+  with which field. The proofs take the program's own word for those. So it's only tested that spaces
+  and invisible characters never decide a claim, or disguise "unknown".
 - A record that loses both a comma and the space after it. That goes unnoticed if it happens to
   spell "Unknown" or "Impossible", or a name that begins with "unknown".
 - That a run stops soon after its output is lost.

@@ -39,6 +39,7 @@ test "a source's name can't hide a doubt or a second source" {
     "Acorn unknown",
     "Acorn (possible)",
     "possible Acorn",
+    "well-known Acorn",
   )
 
   expect read_source_name(name) fails BadField { field: :pollen }
@@ -83,6 +84,11 @@ test "a source's name may be in any script, with its other punctuation" {
 test "a source's name may resemble a mark" {
   name =
     each("Unknown Red", "Great Unknown Red", "unknown bean", "Mission Impossible", "Well-Known")
+  expect read_source_name(name) == name
+}
+
+test "a doubt in other words is part of the name" {
+  name = each("Acorn (maybe)", "Delicata Possible Acorn")
   expect read_source_name(name) == name
 }
 
