@@ -31,6 +31,18 @@ expect_refusals() {
 expect_refusals read labels
 expect_refusals write records
 
+# A huge name matches its look-alike, and comes back as it was typed.
+awk 'BEGIN {
+  printf "squash|Blue"
+  for (i = 0; i < 200000; i++) printf " Hubbard"
+  printf "|2026|+Blue"
+  for (i = 0; i < 200000; i++) printf "\302\240 Hub\302\255bard"
+  print "|distance|800m|pure"
+}' > alike
+
+"$PROGRAM" read --table table.csv alike > alike.records
+"$PROGRAM" write --table table.csv alike.records | cmp alike -
+
 # Output that's lost is reported.
 if [ -w /dev/full ]; then
   code=0
