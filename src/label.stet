@@ -7,8 +7,8 @@
 import ./distance { Distance, compact_text, spells, spells_itself }
 import ./lot { BadField, Field, Lot, Source }
 import ./separated {
-  is_in_a_part, is_not_trimmed_off, is_item, is_line, joins_into_item, parts_around, splits_back,
-  survives_trim, trim_keeps_parts,
+  is_in_a_part, is_not_trimmed_off, is_item, is_line, joins_into_item, offset_after, parts_around,
+  splits_back, survives_trim, trim_keeps_parts,
 }
 
 pub data WrongFieldCount { found: Size }
@@ -215,14 +215,13 @@ proof fn source_needs_its_doubt(before: [u8], after: [u8], source: Source) {
 
   // What's left is a possible source's bare name, which has no mark, or half of "??".
   whole = (before + "?" + after).trim()
-  prove whole == before.trim_start() + "?" + after.trim_end()
-  prove worn == (before.trim_start() + after.trim_end()).trim()
-  prove whole[before.trim_start().size] == '?'
+  at = offset_after(before, "")
+  prove at < whole.size and whole[at] == '?'
   is_not_trimmed_off(whole[1..], '?')
   match source {
     :known(_) => { prove false }  // It has no "?" to lose.
     :possible(name) => {
-      prove before.trim_start() == ""
+      prove at == 0
       prove worn == name
     }
     :unknown => { prove worn == "?" }
