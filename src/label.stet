@@ -163,8 +163,9 @@ pub proof fn keeps_a_doubt(text: [u8], pollen: List<Source>) {
 
   claim any source in pollen { source is not :known(_) }
 
-  // The "?" is in one of the items, and neither a known source's mark nor its name can hold it.
   is_in_a_part(text, ',', '?')
+
+  // Neither a known source's mark nor its name can hold the "?".
   prove every i, item in text.parts(',') {
     if item.has('?') { pollen[i] is not :known(_) }
   } by {
@@ -191,7 +192,6 @@ proof fn pollen_needs_its_doubt(before: [u8], after: [u8], pollen: [Source], oth
 
   whole = before + "?" + after
   worn = before + after
-  is_not_trimmed_off(whole, '?')
   prove pollen.size > 0
   trim_keeps_parts(whole, ',')
   trim_keeps_parts(worn, ',')
@@ -201,7 +201,6 @@ proof fn pollen_needs_its_doubt(before: [u8], after: [u8], pollen: [Source], oth
   at = before.parts(',').size - 1
   start = before.parts(',')[at]
   end = after.parts(',')[0]
-  prove says_source((start + "?" + end).trim(), pollen[at])
   source_needs_its_doubt(start, end, pollen[at])
   prove worn.trim().parts(',')[at].trim() == (start + end).trim()
   prove if worn.trim() == "-" { worn.trim().parts(',') == ["-"] }
