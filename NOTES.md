@@ -11,13 +11,18 @@ None.
 3. No lot is read or written as pure unless the table covers its crop and its method, and it was
    grown at least as far away as the table asks.
 4. No lot is called pure when its own record says that it crossed, or may have.
-5. If my record does support the claim, or I make none, my lot isn't refused.
-6. When a claim is refused, I'm told everything that was lacking.
-7. A malformed label, record or table is pointed out, and never guessed at.
+5. If my record and my parent lots do support the claim, or I make none, my lot isn't refused.
+6. When a claim is refused, I'm told everything that was lacking, in my lot and in each parent.
+7. A malformed label, record, table or register is pointed out, and never guessed at.
 8. Adding a character that can't be seen to a name, or changing the kind or number of spaces between
    its words, never changes whether a well-formed lot's claim is refused.
 9. A source that's called just "unknown" never counts as a known one, or as the lot's own variety.
 10. A good label that loses any one `?` from its pollen is malformed.
+11. No lot is called pure unless every lot that it descends from, however far back, is in the
+    register and is itself pure.
+12. A trace shows every ancestor exactly once, with its pollen exactly as uncertain as it was
+    recorded.
+13. Reordering a good register's lines never changes an answer.
 
 ## Other rules that a user would notice
 - To match crops, methods, varieties and sources, in lots and in the table, Unicode's
@@ -58,3 +63,13 @@ None.
 - One bad row stops the whole table from being used. That includes a blank minimum, and a second row
   whose crop and method match an earlier one's. Just one fault is reported, and a fault in the CSV
   itself, such as an unclosed quote, comes first.
+- Only capitals are ignored in a lot's number, so `7` and `07` are two lots. Spaces around the number
+  that's given to `trace` are ignored, as on a label.
+- A lot that's being converted isn't compared with the register's label of the same number. It's
+  judged by its own label, and by what the register says of its parents.
+- A refusal spells a parent's number as the refused lot does. It says that a parent's own claim is
+  refused, and not why: a trace shows where the trouble began. The line about an "unknown" variety
+  with several parents comes after the lot's own reasons, and before its parents'.
+- Just one fault of a register is reported: the first malformed label or repeated number, or else a
+  lot that's its own ancestor. A label without a number has to be well formed too, and the same label
+  twice counts as two lots with one number. A bad table is reported before a bad register.
