@@ -1,10 +1,12 @@
-// The packet notation, which is one line of seven fields:
+// The packet notation, which is one line of seven fields, or nine with a number and parents:
 //
 //     squash|Delicata|2026|+Delicata,?Acorn,??|distance|200m|-
+//     squash|Delicata|2027|27-1|26-1,26-2|-|hand pollination|-|pure
 //
-// Every field has to be there, and every source has a mark. So if a label is cut short or loses a
-// "?", it becomes malformed, and not more certain.
+// Every other field has to be there, and every source has a mark. So if a label is cut short or
+// loses a "?", it becomes malformed, and not more certain.
 import ./distance { Distance, compact_text, spells, spells_itself }
+import ./lineage { Lineage, listing, lists, lists_itself, write_parents }
 import ./lot { BadField, Field, Lot, Source }
 import ./separated {
   is_in_a_part, is_not_trimmed_off, is_item, is_line, joins_into_item, offset_after, parts_around,
@@ -19,7 +21,13 @@ pub fn write(lot: Lot) -> Text {
   pollen = write_pollen(lot.pollen)
   distance = write_distance(lot.distance)
   purity = if lot.is_claimed_pure { "pure" } else { "-" }
-  "{lot.crop}|{lot.variety}|{lot.year}|{pollen}|{lot.method}|{distance}|{purity}"
+  numbers: Text = if lot.lineage is some(own) {
+    "{own.number}|{write_parents(own.parents, :on_label)}|"
+  } else {
+    ""
+  }
+
+  "{lot.crop}|{lot.variety}|{lot.year}|{numbers}{pollen}|{lot.method}|{distance}|{purity}"
 }
 
 pub fn read(label: Str) -> Lot {
@@ -36,16 +44,22 @@ pub fn read(label: Str) -> Lot {
   prove every written: Lot { has_its_fields(written) } by { splits_into_fields(written) }
 
   fields = label.split('|').list()
-  if fields.size != 7 { fail WrongFieldCount { found: fields.size } }
+  if fields.size is not 7 | 9 { fail WrongFieldCount { found: fields.size } }
+  pollen_at = fields.size - 4
 
   Lot {
     crop: lot.read_name(fields[0].trim(), :crop),
     variety: lot.read_name(fields[1].trim(), :variety),
     year: lot.read_year(fields[2].trim()),
-    pollen: read_pollen(fields[3].trim()),
-    method: lot.read_name(fields[4].trim(), :method),
-    distance: read_distance(fields[5].trim()),
-    is_claimed_pure: read_purity(fields[6].trim()),
+    lineage: if fields.size == 9 {
+      Lineage.read(fields[3].trim(), fields[4].trim(), :on_label)
+    } else {
+      none
+    },
+    pollen: read_pollen(fields[pollen_at].trim()),
+    method: lot.read_name(fields[pollen_at + 1].trim(), :method),
+    distance: read_distance(fields[pollen_at + 2].trim()),
+    is_claimed_pure: read_purity(fields[pollen_at + 3].trim()),
   }
 }
 
@@ -128,14 +142,23 @@ fn read_purity(text: Str) -> Bool {
 
 pub spec fn says(label: [u8], lot: Lot) -> Bool {
   fields = label.parts('|')
-  fields.size == 7
+  at = pollen_position(lot)
+  fields.size == at + 4
     and fields[0].trim() == lot.crop
     and fields[1].trim() == lot.variety
     and fields[2].trim() == decimal(lot.year)
-    and says_pollen(fields[3].trim(), lot.pollen)
-    and fields[4].trim() == lot.method
-    and says_distance(fields[5].trim(), lot.distance)
-    and fields[6].trim() == purity_text(lot)
+    and (if lot.lineage is some(own) {
+      fields[3].trim() == own.number and lists(fields[4].trim(), own.parents, :on_label)
+    })
+    and says_pollen(fields[at].trim(), lot.pollen)
+    and fields[at + 1].trim() == lot.method
+    and says_distance(fields[at + 2].trim(), lot.distance)
+    and fields[at + 3].trim() == purity_text(lot)
+}
+
+// How many fields come before the pollen.
+spec fn pollen_position(lot: Lot) -> Int {
+  if lot.lineage is none { 3 } else { 5 }
 }
 
 // There's one source for each item between commas, in the same order.
@@ -174,15 +197,16 @@ pub proof fn keeps_a_doubt(text: [u8], pollen: List<Source>) {
   }
 }
 
-// A good label that loses any one "?" from its pollen, which is its fourth field, says no lot.
+// A good label that loses any one "?" from its pollen says no lot.
 pub proof fn shows_a_lost_doubt(before: [u8], after: [u8], lot: Lot, other: Lot) {
-  require says(before + "?" + after, lot), before.parts('|').size == 4
+  require says(before + "?" + after, lot), before.parts('|').size == pollen_position(lot) + 1
 
   claim not says(before + after, other)
 
   parts_around(before, "?", after, '|')
   parts_around(before, "", after, '|')
-  pollen_needs_its_doubt(before.parts('|')[3], after.parts('|')[0], lot.pollen, other.pollen)
+  start = before.parts('|')[pollen_position(lot)]
+  pollen_needs_its_doubt(start, after.parts('|')[0], lot.pollen, other.pollen)
 }
 
 proof fn pollen_needs_its_doubt(before: [u8], after: [u8], pollen: [Source], other: [Source]) {
@@ -247,15 +271,13 @@ pub proof fn reads_back(lot: Lot) { claim read(write(lot)) == lot }
 pub spec fn label_text(lot: Lot) -> [u8] { field_texts(lot).join("|") }
 
 spec fn field_texts(lot: Lot) -> [[u8]] {
-  [
-    lot.crop.bytes,
-    lot.variety.bytes,
-    decimal(lot.year),
-    pollen_text(lot.pollen),
-    lot.method.bytes,
-    distance_text(lot.distance),
-    purity_text(lot),
-  ]
+  [lot.crop.bytes, lot.variety.bytes, decimal(lot.year)]
+    + lineage_texts(lot)
+    + [pollen_text(lot.pollen), lot.method.bytes, distance_text(lot.distance), purity_text(lot)]
+}
+
+spec fn lineage_texts(lot: Lot) -> [[u8]] {
+  if lot.lineage is some(own) { [own.number.bytes, listing(own.parents, :on_label)] } else { [] }
 }
 
 spec fn pollen_text(pollen: [Source]) -> [u8] {
@@ -280,13 +302,15 @@ spec fn purity_text(lot: Lot) -> [u8] {
 
 spec fn has_its_fields(lot: Lot) -> Bool {
   fields = label_text(lot).parts('|')
-  fields.size == 7 and every i in 0..7 { fields[i].trim() == field_texts(lot)[i] }
+  fields.size == field_texts(lot).size
+    and every i, text in field_texts(lot) { fields[i].trim() == text }
 }
 
 proof fn splits_into_fields(lot: Lot) {
   claim has_its_fields(lot)
 
   splits_into_sources(lot.pollen)
+  if lot.lineage is some(own) { lists_itself(own, :on_label) }
   splits_back(field_texts(lot), '|', "")
 }
 
@@ -319,6 +343,7 @@ pub proof fn says_itself(lot: Lot) {
   splits_into_sources(lot.pollen)
   prove every source in lot.pollen { says_source(source_text(source), source) }
   prove says_pollen(pollen_text(lot.pollen), lot.pollen)
+  if lot.lineage is some(own) { lists_itself(own, :on_label) }
   if lot.distance is some(recorded) { spells_itself(recorded) }
   prove says_distance(distance_text(lot.distance), lot.distance)
 }
@@ -331,5 +356,6 @@ pub proof fn is_one_line(lot: Lot) {
     joins_into_item(lot.pollen.map(source_text), ",", '\n')
   }
 
+  if lot.lineage is some(own) { lists_itself(own, :on_label) }
   joins_into_item(field_texts(lot), "|", '\n')
 }

@@ -1,4 +1,5 @@
 const doubtful = "squash|Delicata|2026|+Delicata,?Acorn,??|distance|200m|-"
+const numbered = "squash|Delicata|2027|27-b|26-2,A26|?Acorn,??|bag|-|-"
 
 test "the notation, worked by hand" {
   squash = Lot {
@@ -35,7 +36,7 @@ test "every lot reads back, however it's spaced" (written: Lot, gaps: [u8; 5]) {
   })
 
   var fields = write(written).split('|').map(field => "{gap[1]}{field}{gap[2]}")
-  if not sources.is_empty() { fields[3] = sources.join("{gap[3]},{gap[4]}") }
+  if not sources.is_empty() { fields[fields.size - 4] = sources.join("{gap[3]},{gap[4]}") }
   expect read(fields.join("|")) == written
 }
 
@@ -45,14 +46,15 @@ test "repeated and conflicting sources are kept as they are" {
 }
 
 test "a label that's cut short is malformed" {
-  label = each(doubtful, "tomato|Brandywine|2026|-|bag|-|pure")
+  label = each(doubtful, numbered, "tomato|Brandywine|2026|-|bag|-|pure")
   expect read(label[..each(0..label.size)]) fails _
 }
 
 test "a label that loses one mark of doubt is malformed" {
-  for at, byte in doubtful.bytes {
+  label = each(doubtful, numbered)
+  for at, byte in label.bytes {
     if byte != '?' { continue }
-    expect read(doubtful[..at] + doubtful[at + 1..]) fails BadField { field: :pollen }
+    expect read(label[..at] + label[at + 1..]) fails BadField { field: :pollen }
   }
 }
 
@@ -92,4 +94,13 @@ test "the faulty field is named" {
   expect read("a|b|2026|-|c|800|-") fails BadField { field: :distance }
   expect read("a|b|2026|-|c|-|pure?") fails BadField { field: :purity }
   expect read("a|b|2026|-|c|-|-|") fails WrongFieldCount { found: 8 }
+}
+
+test "a number and parents come after the year, and are written back as typed" {
+  expect read(numbered).lineage == Lineage { number: "27-b", parents: ["26-2", "A26"] }
+  expect write(read(numbered.replace("27-b|26-2,", " 27-b | 26-2 , "))) == numbered
+
+  first = "squash|Delicata|2026|26-1|-|-|bag|-|pure"
+  expect read(first).lineage == Lineage { number: "26-1", parents: [] }
+  expect write(read(first)) == first
 }

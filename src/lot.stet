@@ -1,11 +1,13 @@
 // What's known about one batch of saved seed. A label and a record are two ways to write it down.
 import unicode
 import ./distance { Distance }
+import ./lineage { Lineage }
 
 pub data Lot {
   crop: Name,
   variety: Name,
   year: Year,
+  lineage: Lineage? = none,
   pollen: List<Source>,  // It's empty if no source was recorded.
   method: Name,
   distance: Distance?,
@@ -106,10 +108,17 @@ pub table Field | heading: Str {
   crop          | "Crop"
   variety       | "Variety"
   year          | "Harvest year"
+  number        | "Lot"
+  parents       | "Parents"
   pollen        | "Pollen"
   method        | "Isolation"
   distance      | "Distance"
   purity        | "Purity"
+}
+
+// Where this field comes, from 0. A lot with no lineage leaves out its number and its parents.
+pub fn Field.position(self, has_lineage: Bool) -> Size {
+  if has_lineage or Int(self) <= Int(Field.year) { Int(self) } else { Int(self) - 2 }
 }
 
 // The text in this field doesn't follow the notation.

@@ -12,6 +12,7 @@ import ./printout { Complaints }
 // Turns seed packet labels into readable records, and back. A label looks like this:
 //   squash|Delicata|2026|+Known,?Possible,??|distance|800m|-
 // Its fields are crop, variety, year, pollen, isolation, distance, and "pure" or "-".
+// After the year it may have the lot's number, and its parents' or "-", as in 2027|27-1|26-1,26-2.
 type Command =
   | read(file: cli.File?, Options)   // turn labels into records, from FILE or standard input
   | write(file: cli.File?, Options)  // turn records into labels, from FILE or standard input

@@ -111,7 +111,7 @@ test "a malformed label is pointed out" with scenarios {
     stdin:3: malformed label: Pollen should be "-" or a list like "+Known,?Possible,??" (a name can't contain , ; ? + | "known" or "possible", or be just "-")
       kale|Lacinato|2025|Siberian|none|-|-
                          ^^^^^^^^
-    stdin:4: malformed label: it has 2 fields, but needs these 7: crop|variety|year|pollen|isolation|distance|purity
+    stdin:4: malformed label: it has 2 fields, but needs these 7: crop|variety|year|pollen|isolation|distance|purity, or 9 with lot|parents after the year
       kale|Lacinato
 
     """
@@ -141,7 +141,7 @@ test "a malformed record is pointed out" with scenarios {
       "Isolation: bag",
       "bag",
       "13: malformed record: each line should begin with one of Crop: Variety: Harvest year: "
-        + "Pollen: Isolation: Distance: Purity:\n  bag",
+        + "Lot: Parents: Pollen: Isolation: Distance: Purity:\n  bag",
     ),
   )
 
@@ -393,6 +393,45 @@ test "such a label is never written from a record" with scenarios {
     expect (run.exit_code, run.stdout) == (1, "squash|Delicata|2026|+Acorn (maybe)|none|-|-\n")
     for line in [4, 12] {
       expect run.stderr.contains("stdin:{line}: malformed record: Pollen should")
+    }
+  })
+}
+
+// ## Lot numbers and parents
+
+test "a number or a list of parents that breaks the notation is malformed" with scenarios {
+  input = """
+    squash|Delicata|2027|27-1|-|hand pollination|-|-
+    squash|Delicata|2027|-|26-1|-|hand pollination|-|-
+    squash|Delicata|2027|a7|A7|-|hand pollination|-|-
+    squash|Delicata|2027|27-1|b6,B6|-|hand pollination|-|-
+    squash|Delicata|2027|27-1|26-1 26-2|-|hand pollination|-|-
+    squash|Delicata|2027|27-1|26-1,|-|hand pollination|-|-
+    squash|Delicata|2027|27-1|?26-1|-|hand pollination|-|-
+    squash|Delicata|2027|7|07|-|hand pollination|-|-
+
+    """
+
+  stdout = """
+    Crop: squash
+    Variety: Delicata
+    Harvest year: 2027
+    Lot: 7
+    Parents: 07
+    Pollen: none recorded
+    Isolation: hand pollination
+    Distance: not recorded
+    Purity: not claimed
+
+    """
+
+  with_tool(() => {
+    run = run_with_rows("read", squash_rows, input)
+    expect (run.exit_code, run.stdout) == (1, stdout)
+    expect run.stderr.contains("stdin:1: malformed label: it has 8 fields")
+    expect run.stderr.contains("stdin:2: malformed label: Lot should")
+    for line in 3..=7 {
+      expect run.stderr.contains("stdin:{line}: malformed label: Parents should")
     }
   })
 }

@@ -47,11 +47,15 @@ pub const not_utf8 = "this line isn't UTF-8 text"
 
 const a_name = "a name, with no | or control characters"
 const a_year = "four digits, such as 2026"
+const a_number = "ASCII letters, digits and -, with no - at the start, such as 27-1"
+const parent_numbers = "(of lot numbers, with none twice, and not the lot's own)"
 const source_names = `(a name can't contain , ; ? + | "known" or "possible", or be just "-")`
 
 table expected_in_label(field: Field) -> Text {
   :crop or :variety or :method => a_name
   :year                        => a_year
+  :number                      => a_number
+  :parents                     => "\"-\" or a list like \"26-1,26-2\" {parent_numbers}"
   :pollen                      => "\"-\" or a list like \"+Known,?Possible,??\" {source_names}"
   :distance                    => "\"-\" or a whole number of m or ft, such as 800m"
   :purity                      => `"pure" or "-"`
@@ -60,6 +64,8 @@ table expected_in_label(field: Field) -> Text {
 table expected_in_record(field: Field) -> Text {
   :crop or :variety or :method => a_name
   :year                        => a_year
+  :number                      => a_number
+  :parents                     => "\"none recorded\" or a list like \"26-1, 26-2\" {parent_numbers}"
   :pollen                      => "\"none recorded\" or a list like {example_sources} {source_names}"
   :distance                    => "\"not recorded\" or a whole number of m or ft, such as 800 m"
   :purity                      => "\"claimed\" or \"not claimed\""
@@ -69,7 +75,8 @@ const example_sources = `"known Acorn, possible Delicata, unknown"`
 
 pub fn wrong_field_count(label: Str, found: Size) -> Text {
   "malformed label: it has {found.with_noun("field", "fields")}, but needs these 7: "
-    + "crop|variety|year|pollen|isolation|distance|purity\n{quoted(label)}"
+    + "crop|variety|year|pollen|isolation|distance|purity, or 9 with lot|parents after the year\n"
+    + quoted(label)
 }
 
 pub fn bad_label_field(label: Str, field: Field) -> Text {
@@ -79,8 +86,9 @@ pub fn bad_label_field(label: Str, field: Field) -> Text {
 // The label has to have all of its fields.
 fn underlined(label: Str, field: Field) -> Text {
   widths = printf.replace_control_chars(label).split('|').map(text => unicode.display_width(text))
-  indent = " ".repeat(widths[..Int(field)].sum(width => width + 1))
-  underline = "^".repeat(max(widths[Int(field)], 1))
+  at = field.position(has_lineage: widths.size == Field.all.size)
+  indent = " ".repeat(widths[..at].sum(width => width + 1))
+  underline = "^".repeat(max(widths[at], 1))
   "{quoted(label)}\n{quoted(indent + underline)}"
 }
 

@@ -37,6 +37,13 @@ test "the faulty field is underlined, even after accents and wide characters" {
     """
 }
 
+test "the underline allows for a number and parents" {
+  label = "a|b|2026|-7|x,X|Acorn|c|-|-"
+  expect bad_label_field(label, :number).lines()[2] == "           ^^"
+  expect bad_label_field(label, :parents).lines()[2] == "              ^^^"
+  expect bad_label_field(label, :pollen).lines()[2] == "                  ^^^^^"
+}
+
 test "an empty field is still pointed at" {
   expect bad_label_field("a|b|2026|-|c|-|", :purity).lines()[1..]
     == ["  a|b|2026|-|c|-|", "                 ^"]

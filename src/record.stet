@@ -3,13 +3,17 @@
 //     Crop: squash
 //     Variety: Delicata
 //     Harvest year: 2026
+//     Lot: 26-1
+//     Parents: 25-1, 25-2
 //     Pollen: known Delicata, possible Acorn, unknown
 //     Isolation: distance
 //     Distance: 200 m
 //     Purity: not claimed
 //
 // No line has a default, so a line that's been lost can't be mistaken for "nothing to report".
+// Lot and Parents may be left out, but only together.
 import ./distance { Distance, readable_text, spells, spells_itself }
+import ./lineage { Lineage, listing, lists, lists_itself, write_parents }
 import ./lot { BadField, Field, Lot, Source, SourceName, has_no_word }
 import ./separated {
   is_item, is_line, is_trimmed, joins_into_item, offset_after, splits_back, survives_trim,
@@ -22,7 +26,7 @@ pub type BadLayout = unknown_heading(at: Size) | repeated(at: Size, field: Field
 pub fn write(lot: Lot) -> List<Text> {
   claim is_record_of(result, lot) and result == record_lines(lot)
 
-  [
+  var lines: List<Text> = [
     write_line(:crop, lot.crop),
     write_line(:variety, lot.variety),
     write_line(:year, "{lot.year}"),
@@ -31,6 +35,13 @@ pub fn write(lot: Lot) -> List<Text> {
     write_line(:distance, write_distance(lot.distance)),
     write_line(:purity, if lot.is_claimed_pure { "claimed" } else { "not claimed" }),
   ]
+
+  if lot.lineage is some(own) {
+    lines.insert(3, write_line(:number, own.number))
+    lines.insert(4, write_line(:parents, write_parents(own.parents, :in_record)))
+  }
+
+  lines
 }
 
 // The lines may come in any order.
@@ -45,12 +56,19 @@ pub fn read(lines: [Text]) -> Lot {
     if says(lines, meant) { succeeds and result == meant }
   }
 
+  prove every written: Lot {
+    if is_record_of(lines, written) { says(lines, written) }
+  } by {
+    says_itself(written)
+  }
+
   check_headings(lines)
 
   Lot {
     crop: lot.read_name(value_of(lines, :crop), :crop),
     variety: lot.read_name(value_of(lines, :variety), :variety),
     year: lot.read_year(value_of(lines, :year)),
+    lineage: read_lineage(lines),
     pollen: read_pollen(value_of(lines, :pollen)),
     method: lot.read_name(value_of(lines, :method), :method),
     distance: read_distance(value_of(lines, :distance)),
@@ -60,10 +78,9 @@ pub fn read(lines: [Text]) -> Lot {
 
 // Returns the position of the first line that gives this field.
 pub fn find_line(lines: [Text], field: Field) -> Size? {
-  claim if is_in_order(lines) { result == Int(field) }
   claim result == lines.find_where(line => gives(line, field))
 
-  lines.find_where(line => field_of(line) == field)
+  lines.find_where(line => heading_of(line) is some(heading) and is_heading_for(heading, field))
 }
 
 fn write_line(field: Field, value: Str) -> Text {
@@ -79,12 +96,20 @@ fn field_of(line: Str) -> Field? {
 
   claim every field: Field { (result == field) == gives(line, field) }
 
+  heading = try heading_of(line)
+  Field.all.first_where(field => is_heading_for(heading, field))
+}
+
+fn heading_of(line: Str) -> Str? {
   (heading, some(_)) = line.cut(':') else return none
-  Field.all.first_where(field => heading.trim().equals_no_case_ascii(field.heading))
+  heading.trim()
+}
+
+fn is_heading_for(heading: Str, field: Field) -> Bool {
+  heading.equals_no_case_ascii(field.heading)
 }
 
 fn check_headings(lines: [Text]) {
-  claim if is_in_order(lines) { succeeds }
   claim succeeds == has_distinct_headings(lines)
 
   for at, line in lines {
@@ -94,22 +119,20 @@ fn check_headings(lines: [Text]) {
 }
 
 fn value_of(lines: [Text], field: Field) -> Str {
-  claim every written: Lot {
-    if is_record_of(lines, written) { succeeds and result == value_text(written, field) }
-  }
-
   claim if given_value(lines, field) is some(text) { succeeds and result == text } else { fails }
-
-  prove every written: Lot {
-    if is_record_of(lines, written) {
-      is_in_order(lines) and has_value(lines[Int(field)], value_text(written, field))
-    }
-  } by {
-    has_its_lines(lines, written)
-  }
 
   at = find_line(lines, field) else fail BadLayout.missing(field)
   (lines[at].cut(':').1 else panic("a line with a heading has a colon")).trim()
+}
+
+fn read_lineage(lines: [Text]) -> Lineage? {
+  claim if succeeds { says_lineage(lines, result) }
+  claim every meant: Lineage? {
+    if says_lineage(lines, meant) { succeeds and result == meant }
+  }
+
+  if find_line(lines, :number) is none and find_line(lines, :parents) is none { return none }
+  Lineage.read(value_of(lines, :number), value_of(lines, :parents), :in_record)
 }
 
 fn write_pollen(pollen: [Source]) -> Text {
@@ -191,11 +214,20 @@ fn read_purity(text: Str) -> Bool {
 
 // ## What a handwritten record says, for the proofs
 
-// Each line gives a field of its own, and each field has a line that says what the lot holds.
+// Each line gives a field of its own, and each of the lot's fields has a line that says what it
+// holds.
 pub spec fn says(lines: [[u8]], lot: Lot) -> Bool {
-  has_distinct_headings(lines) and every field: Field {
-    given_value(lines, field) is some(text) and says_value(text, lot, field)
+  has_distinct_headings(lines) and says_lineage(lines, lot.lineage) and every field: Field {
+    field is :number | :parents
+      or (given_value(lines, field) is some(text) and says_value(text, lot, field))
   }
+}
+
+spec fn says_lineage(lines: [[u8]], meant: Lineage?) -> Bool {
+  number = given_value(lines, :number)
+  parents = given_value(lines, :parents)
+  own = meant else return number is none and parents is none
+  number == own.number.bytes and parents is some(text) and lists(text, own.parents, :in_record)
 }
 
 spec fn has_distinct_headings(lines: [[u8]]) -> Bool {
@@ -219,7 +251,7 @@ spec fn says_value(text: [u8], lot: Lot, field: Field) -> Bool {
   match field {
     :pollen => says_pollen(text, lot.pollen)
     :distance => says_distance(text, lot.distance)
-    :crop | :variety | :year | :method | :purity => text == value_text(lot, field)
+    else => text == value_text(lot, field)
   }
 }
 
@@ -285,13 +317,20 @@ spec fn initial(source: Source) -> u8 {
 pub proof fn reads_back(lot: Lot) { claim read(write(lot)) == lot }
 
 pub spec fn is_record_of(lines: [Text], lot: Lot) -> Bool {
-  lines.size == 7 and every field in Field.all {
-    lines[Int(field)] == line_text(field, value_text(lot, field))
-  }
+  lines.size == fields_of(lot).size
+    and every at, field in fields_of(lot) { lines[at] == line_text(field, value_text(lot, field)) }
 }
 
 pub spec fn record_lines(lot: Lot) -> [[u8]] {
-  Field.all.map(field => line_text(field, value_text(lot, field)))
+  fields_of(lot).map(field => line_text(field, value_text(lot, field)))
+}
+
+spec fn fields_of(lot: Lot) -> [Field] {
+  if lot.lineage is none {
+    [:crop, :variety, :year, :pollen, :method, :distance, :purity]
+  } else {
+    [:crop, :variety, :year, :number, :parents, :pollen, :method, :distance, :purity]
+  }
 }
 
 spec fn line_text(field: Field, value: [u8]) -> [u8] { field.heading + ": " + value }
@@ -301,6 +340,8 @@ spec fn value_text(lot: Lot, field: Field) -> [u8] {
     :crop => lot.crop.bytes
     :variety => lot.variety.bytes
     :year => decimal(lot.year)
+    :number => if lot.lineage is some(own) { own.number.bytes } else { "" }
+    :parents => if lot.lineage is some(own) { listing(own.parents, :in_record) } else { "" }
     :pollen => pollen_text(lot.pollen)
     :method => lot.method.bytes
     :distance => distance_text(lot.distance)
@@ -332,28 +373,14 @@ spec fn has_value(line: [u8], value: [u8]) -> Bool {
   line.cut(':').1 is some(rest) and rest.trim() == value
 }
 
-spec fn is_in_order(lines: [Text]) -> Bool {
-  lines.size == 7 and every at in 0..7 { has_heading(lines[at], Field.all[at]) }
-}
-
-proof fn has_its_lines(lines: [Text], lot: Lot) {
-  require is_record_of(lines, lot)
-
-  claim is_in_order(lines)
-  claim every field: Field { has_value(lines[Int(field)], value_text(lot, field)) }
-
-  prove every field: Field {
-    has_heading(lines[Int(field)], field) and has_value(lines[Int(field)], value_text(lot, field))
-  } by {
-    cuts_at_heading(lot, field)
-  }
-}
-
 proof fn cuts_at_heading(lot: Lot, field: Field) {
+  require fields_of(lot).has(field)
+
   spec value = value_text(lot, field)
   claim has_heading(line_text(field, value), field) and has_value(line_text(field, value), value)
 
   splits_into_sources(lot.pollen)
+  if lot.lineage is some(own) { lists_itself(own, :in_record) }
   prove is_trimmed(value)
 }
 
@@ -385,23 +412,20 @@ pub proof fn says_itself(lot: Lot) {
   claim says(record_lines(lot), lot)
 
   lines = record_lines(lot)
-  prove every field: Field {
-    lines[Int(field)] == line_text(field, value_text(lot, field))
-  }
-
-  prove every field: Field {
-    every other: Field { gives(lines[Int(field)], other) == (other == field) }
-  }
-
-  prove every at in 0..7 {
-    every other: Field { gives(lines[at], other) == (Int(other) == at) }
-  }
-
-  prove has_distinct_headings(lines)
-  prove every field: Field { given_value(lines, field) == value_text(lot, field) } by {
+  fields = fields_of(lot)
+  prove every at, field in fields {
+    has_value(lines[at], value_text(lot, field))
+      and every other: Field { gives(lines[at], other) == (other == field) }
+  } by {
     cuts_at_heading(lot, field)
   }
 
+  prove has_distinct_headings(lines)
+  prove every field: Field {
+    given_value(lines, field) == if fields.has(field) { value_text(lot, field) } else { none }
+  }
+
+  if lot.lineage is some(own) { lists_itself(own, :in_record) }
   splits_into_sources(lot.pollen)
   prove every source in lot.pollen { says_source(source_text(source), source) } by {
     source_says_itself(source)
@@ -412,7 +436,8 @@ pub proof fn says_itself(lot: Lot) {
 }
 
 pub proof fn is_whole_lines(lot: Lot) {
-  claim record_lines(lot).size == 7 and record_lines(lot)[0].starts_with("Crop")
+  claim record_lines(lot).size == if lot.lineage is none { 7 } else { 9 }
+  claim record_lines(lot)[0].starts_with("Crop")
   claim every line in record_lines(lot) { is_line(line) }
 
   if lot.pollen.size > 0 {
@@ -420,5 +445,6 @@ pub proof fn is_whole_lines(lot: Lot) {
     joins_into_item(lot.pollen.map(source_text), ", ", '\n')
   }
 
-  prove every field: Field { is_line(value_text(lot, field)) }
+  if lot.lineage is some(own) { lists_itself(own, :in_record) }
+  prove every field in fields_of(lot) { is_line(value_text(lot, field)) }
 }

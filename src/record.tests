@@ -10,6 +10,8 @@ const doubtful: List<Text> = [
   "Purity: not claimed",
 ]
 
+const numbered: List<Text> = doubtful[..3] + ["Lot: 26-b", "Parents: 25-2, A25"] + doubtful[3..]
+
 fn with_line(at: Size, line: Str) -> List<Text> {
   var lines = doubtful
   lines[at] = line
@@ -51,7 +53,8 @@ test "every lot reads back, however it's spaced and ordered" (
 ) {
   gap = gaps.map(n => ["", " ", "  ", "\t"][n % 4])
   var lines = write(written)
-  lines[3] = lines[3].replace(", ", "{gap[0]},{gap[1]}")
+  at = lines.size - 4
+  lines[at] = lines[at].replace(", ", "{gap[0]},{gap[1]}")
   for edit line in lines {
     (heading, some(value)) = line.cut_text(": ") else panic("a written line has a heading")
     line = "{gap[2]}{heading.upper_ascii()}{gap[3]}:{gap[1]}{value}{gap[0]}"
@@ -67,10 +70,11 @@ test "a name may have a colon" {
 }
 
 test "every line is needed, just once" {
-  field = each(Field.all)
-  at = Int(field)
-  expect read(doubtful[..at] + doubtful[at + 1..]) fails BadLayout.missing(field)
-  expect read(doubtful + [doubtful[at]]) fails BadLayout.repeated(7, field)
+  lines = each(doubtful, numbered)
+  at = each(0..lines.size)
+  field = field_of(lines[at]) else panic("these lines have headings")
+  expect read(lines[..at] + lines[at + 1..]) fails BadLayout.missing(field)
+  expect read(lines + [lines[at]]) fails BadLayout.repeated(lines.size, field)
 }
 
 test "a line that isn't understood is never skipped" {
@@ -103,6 +107,18 @@ test "a record that loses a comma is malformed" {
 }
 
 test "no value may be blank or hold a label's separator" {
-  field = each(Field.all)
-  expect read(with_line(Int(field), "{field.heading}: {each("", "a|b")}")) fails BadField { field }
+  var lines = each(doubtful, numbered)
+  at = each(0..lines.size)
+  field = field_of(lines[at]) else panic("these lines have headings")
+  lines[at] = "{field.heading}: {each("", "a|b")}"
+  expect read(lines) fails BadField { field }
+}
+
+test "a number and parents come after the year, and are written back as typed" {
+  expect read(numbered).lineage == Lineage { number: "26-b", parents: ["25-2", "A25"] }
+  expect write(read(numbered.reversed())) == numbered
+
+  first = Lot { ..read(doubtful), lineage: Lineage { number: "26-1", parents: [] } }
+  expect write(first)[3..5] == ["Lot: 26-1", "Parents: none recorded"]
+  expect read(write(first)) == first
 }
