@@ -1,7 +1,7 @@
 // What's known about one batch of saved seed. A label and a record are two ways to write it down.
 import unicode
 import ./distance { Distance }
-import ./lineage { Lineage }
+import ./lineage { Lineage, Number }
 
 pub data Lot {
   crop: Name,
@@ -12,6 +12,10 @@ pub data Lot {
   method: Name,
   distance: Distance?,
   is_claimed_pure: Bool,
+}
+
+pub fn Lot.parents(self) -> [Number] {
+  if @lineage is some(own) { own.parents } else { [] }
 }
 
 pub type Source = known(SourceName) | possible(SourceName) | unknown

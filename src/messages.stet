@@ -136,3 +136,11 @@ pub fn bad_table(problem: isolation.Problem) -> Text {
 
   "malformed table: {reason}"
 }
+
+// ## Bad registers
+
+pub fn repeated_number(number: Str, earlier_line: Int) -> Text {
+  "bad register: lot {number} has the same number as the lot on line {earlier_line}"
+}
+
+pub fn own_ancestor(number: Str) -> Text { "bad register: lot {number} is its own ancestor" }

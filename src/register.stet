@@ -1,0 +1,118 @@
+// The library's labels, which is where a lot's parents are looked up.
+import graph { Graph }
+import ./batch { Complaint, is_blank }
+import ./label { WrongFieldCount }
+import ./lineage { Number, number_key }
+import ./lot { BadField, Lot, NamedUnknown }
+import ./messages
+
+pub type Register {
+  // Each lot that has a number, by that number's key.
+  pub readonly lots: Map<Text, Lot> = Map(),
+
+  // The same keys, with parents before their children. So no lot is its own ancestor.
+  pub readonly order: List<Text> = [],
+}
+  claim is_keyed_by_number(@lots)
+  claim has_parents_first(@lots, @order)
+
+pub fn Register.empty() -> Register {
+  claim result.lots.is_empty()
+
+  Register {}
+}
+
+// One bad label spoils the whole register, since any lot might descend from it.
+pub fn Register.read(lines: [List<u8>]) -> Register {
+  // It has the numbered lots of these lines, and no others.
+  claim if succeeds { holds_lines(result.lots, lines) }
+
+  var lots = Map<Text, Lot>(), line_numbers = List<Int>()
+  for at, line in lines {
+    invariant is_keyed_by_number(lots) and holds_lines(lots, lines[..at])
+
+    if line.trim().is_empty() { continue }
+    lot = read_label(line, at + 1)
+    number = (lot.lineage else continue).number
+    key = number_key(number)
+    if lots.position(key) is some(earlier) {
+      message = messages.repeated_number(number, line_numbers[earlier])
+      fail Complaint { line: at + 1, message }
+    }
+
+    lots[key] = lot
+    line_numbers.push(at + 1)
+  }
+
+  order = parents_first(lots) catch graph.Cycle(cycle) {
+    at = Int(cycle.nodes[0])
+    message = messages.own_ancestor(number_of(lots.value_at(at)))
+    fail Complaint { line: line_numbers[at], message }
+  }
+
+  Register { lots, order }
+}
+
+pub fn Register.find(self, number: Str) -> read Lot? { @lots.get(number_key(number)) }
+
+// A registered lot's number, as its own label spells it.
+pub fn number_of(lot: Lot) -> Number {
+  (lot.lineage else panic("a registered lot has a number")).number
+}
+
+fn read_label(bytes: [u8], line: Int) -> Lot {
+  claim if succeeds { label.says(bytes, result) }
+
+  text = bytes.utf8() else fail Complaint { line, message: messages.not_utf8 }
+  label.read(text) catch e {
+    message = match e {
+      WrongFieldCount(count) => messages.wrong_field_count(text, count.found)
+      BadField(bad) => messages.bad_label_field(text, bad.field)
+      NamedUnknown(_) => messages.named_unknown_on_label(text)
+    }
+
+    fail Complaint { line, message }
+  }
+}
+
+// The nodes of a cycle that it fails with are positions in `lots`.
+fn parents_first(lots: Map<Text, Lot>) -> List<Text> {
+  claim if succeeds { has_parents_first(lots, result) }
+
+  var edges = List<(Int, Int)>()
+  for child in 0..lots.size {
+    for parent in lots.value_at(child).parents() {
+      if lots.position(number_key(parent)) is some(at) { edges.push((child, at)) }
+    }
+  }
+
+  descent = Graph.from_edges(lots.size, edges) else panic("a register has under 2^30 links")
+  descent.reverse_toposort().map(at => copy lots.key_at(at))
+}
+
+// ## For the proofs
+
+spec fn is_keyed_by_number(lots: Map<Text, Lot>) -> Bool {
+  every key, lot in lots { lot.lineage is some(own) and key == number_key(own.number) }
+}
+
+spec fn has_parents_first(lots: Map<Text, Lot>, order: [Text]) -> Bool {
+  (every key, _ in lots { order.has(key) }) and every at, key in order {
+    lots.get(key) is some(lot) and every parent in lot.parents() {
+      not lots.has(number_key(parent)) or order[..at].has(number_key(parent))
+    }
+  }
+}
+
+pub spec fn holds_lines(lots: Map<Text, Lot>, lines: [[u8]]) -> Bool {
+  (every line in lines {
+    is_blank(line) or any lot: Lot { label.says(line, lot) and is_held(lots, lot) }
+  })
+    and every _, lot in lots {
+      any line in lines { label.says(line, lot) }
+    }
+}
+
+spec fn is_held(lots: Map<Text, Lot>, lot: Lot) -> Bool {
+  if lot.lineage is some(own) { lots.get(number_key(own.number)) == lot } else { true }
+}
