@@ -1,10 +1,9 @@
 // Splits the input into entries of one lot each, so that a bad one doesn't hold up the rest.
 import ./convert { Refusal }
-import ./isolation { Table }
+import ./descent { Judge }
 import ./label { WrongFieldCount }
 import ./lot { BadField, Lot, NamedUnknown }
 import ./messages
-import ./purity { is_honest }
 import ./record { BadLayout }
 
 pub type Form = labels | records
@@ -62,15 +61,15 @@ fn entry_ending_at(last_line: Int, take lines: List<List<u8>>) -> Entry? {
 }
 
 // Returns the entry in the other form, with no newline at the end.
-pub fn Entry.converted(self, form: Form, rules: Table) -> Text {
+pub fn Entry.converted(self, form: Form, judge: Judge) -> Text {
   require @lines.size > 0 and (form == :records or @lines.size == 1)
 
   claim if succeeds {
-    is_convertible(form, rules, @lines) and is_converted(form, @lines, result)
+    is_convertible(form, judge, @lines) and is_converted(form, @lines, result)
   }
 
   claim if fails Complaint(complaint) {
-    not is_convertible(form, rules, @lines)
+    not is_convertible(form, judge, @lines)
       and @first_line <= complaint.line < @first_line + @lines.size
   }
 
@@ -83,21 +82,21 @@ pub fn Entry.converted(self, form: Form, rules: Table) -> Text {
   }
 
   match form {
-    :labels => convert_label(rules, lines[0], @first_line)
-    :records => convert_record(rules, lines, @first_line)
+    :labels => convert_label(judge, lines[0], @first_line)
+    :records => convert_record(judge, lines, @first_line)
   }
 }
 
-fn convert_label(rules: Table, text: Str, line: Int) -> Text {
+fn convert_label(judge: Judge, text: Str, line: Int) -> Text {
   claim if succeeds {
-    is_convertible(:labels, rules, [text]) and is_converted(:labels, [text], result)
+    is_convertible(:labels, judge, [text]) and is_converted(:labels, [text], result)
   }
 
   claim if fails Complaint(complaint) {
-    not is_convertible(:labels, rules, [text]) and complaint.line == line
+    not is_convertible(:labels, judge, [text]) and complaint.line == line
   }
 
-  lines = convert.to_record(rules, text) catch e {
+  lines = convert.to_record(judge, text) catch e {
     message = match e {
       Refusal(refused) => messages.refusal(refused)
       WrongFieldCount(count) => messages.wrong_field_count(text, count.found)
@@ -111,19 +110,19 @@ fn convert_label(rules: Table, text: Str, line: Int) -> Text {
   lines.join("\n")
 }
 
-fn convert_record(rules: Table, lines: [Text], first_line: Int) -> Text {
+fn convert_record(judge: Judge, lines: [Text], first_line: Int) -> Text {
   proved require lines.size > 0
 
   claim if succeeds {
-    is_convertible(:records, rules, lines) and is_converted(:records, lines, result)
+    is_convertible(:records, judge, lines) and is_converted(:records, lines, result)
   }
 
   claim if fails Complaint(complaint) {
-    not is_convertible(:records, rules, lines)
+    not is_convertible(:records, judge, lines)
       and first_line <= complaint.line < first_line + lines.size
   }
 
-  convert.to_label(rules, lines) catch e {
+  convert.to_label(judge, lines) catch e {
     (at, message) = match e {
       Refusal(refused) => (0, messages.refusal(refused))
       BadLayout(problem) => (position_of(problem), messages.bad_layout(lines, problem))
@@ -214,9 +213,9 @@ pub spec fn is_converted(form: Form, lines: [[u8]], text: [u8]) -> Bool {
 }
 
 // These lines are text, and give a well-formed lot that makes no unsupported claim.
-pub spec fn is_convertible(form: Form, rules: Table, lines: [[u8]]) -> Bool {
+pub spec fn is_convertible(form: Form, judge: Judge, lines: [[u8]]) -> Bool {
   (every line in lines { is_utf8(line) })
-    and any lot: Lot { says(form, lines, lot) and is_honest(rules, lot) }
+    and any lot: Lot { says(form, lines, lot) and judge.accepts(lot) }
 }
 
 pub spec fn says(form: Form, lines: [[u8]], lot: Lot) -> Bool {

@@ -1,4 +1,6 @@
 import tasks
+import ./isolation { Table }
+import ./register { Register }
 
 const good_label = "kale|Lacinato|2025|+Lacinato,?Red Russian,??|distance|50ft|-"
 
@@ -24,8 +26,9 @@ fn entries(form: Form, input: [u8]) -> List<Entry> {
 
 // What becomes of each entry: its other form, or the line that's complained of.
 fn outcomes(form: Form, input: [u8]) -> List<Text> {
+  judge = Judge.new(Table { crops: Map() }, Register.empty())
   entries(form, input).map(entry => {
-    entry.converted(form, Table { crops: Map() }) catch complaint { "line {complaint.line}" }
+    entry.converted(form, judge) catch complaint { "line {complaint.line}" }
   })
 }
 

@@ -1,5 +1,8 @@
-fn squash_rules() -> Table {
-  Table.read("crop,method,min_distance\nsquash,distance,800 m")
+import ./isolation { Table }
+import ./register { Register }
+
+fn squash_rules() -> Judge {
+  Judge.new(Table.read("crop,method,min_distance\nsquash,distance,800 m"), Register.empty())
 }
 
 test "doubts survive conversion after conversion" (generated: Lot) {
@@ -20,7 +23,11 @@ test "a supported claim passes in both directions" {
 test "an unsupported claim is refused in both directions, for the same reasons" {
   text = "squash|Delicata|2026|{each("-|distance|799m", "-|bag|-", "??|distance|800m")}|pure"
   claimed = label.read(text)
-  shortfalls = purity.shortfalls(squash_rules(), claimed)
-  expect to_record(squash_rules(), text) fails Refusal { lot: claimed, shortfalls }
-  expect to_label(squash_rules(), record.write(claimed)) fails Refusal { lot: claimed, shortfalls }
+  shortfalls = purity.shortfalls(squash_rules().rules, claimed)
+  expect to_record(squash_rules(), text) fails Refusal { lot: claimed, shortfalls, flaws: [] }
+  expect to_label(squash_rules(), record.write(claimed)) fails Refusal {
+    lot: claimed,
+    shortfalls,
+    flaws: [],
+  }
 }

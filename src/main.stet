@@ -1,13 +1,15 @@
-// seedlabel read --table TABLE [FILE]
-// seedlabel write --table TABLE [FILE]
+// seedlabel read --table TABLE [--register FILE] [FILE]
+// seedlabel write --table TABLE [--register FILE] [FILE]
 import cli
 import io
 import printf
 import system { Stdout }
 import ./batch { Complaint, Form }
+import ./descent { Judge }
 import ./isolation { Table }
 import ./messages
 import ./printout { Complaints }
+import ./register { Register }
 
 // Turns seed packet labels into readable records, and back. A label looks like this:
 //   squash|Delicata|2026|+Known,?Possible,??|distance|800m|-
@@ -18,11 +20,12 @@ type Command =
   | write(file: cli.File?, Options)  // turn records into labels, from FILE or standard input
 
 data Options {
-  rules: cli.File,  // what supports purity, as CSV with the columns crop,method,min_distance
+  rules: cli.File,      // what supports purity, as CSV with the columns crop,method,min_distance
+  register: cli.File?,  // the library's labels, one to a line, where parents are looked up
 }
 
 Command is cli.Cli
-Options is cli.Cli { rules as "-t --table TABLE" }
+Options is cli.Cli { rules as "-t --table TABLE", register as "--register FILE" }
 
 const some_were_refused: u8 = 1
 const could_not_run: u8 = 2
@@ -33,26 +36,25 @@ fn main() -> u8 {
 
   command = cli.read<Command>("seedlabel") catch e { return cli.report(e) }
   match command {
-    :read(file, options) => run(:labels, file, options.rules)
-    :write(file, options) => run(:records, file, options.rules)
+    :read(file, options) => run(:labels, file, options.rules, options.register)
+    :write(file, options) => run(:records, file, options.rules, options.register)
   } catch e {
     io.print_error("seedlabel: {e.unquoted()}")
     could_not_run
   }
 }
 
-fn run(form: Form, file: cli.File?, table_file: cli.File) -> u8 {
-  // Lots are judged by the table that was read from the user's file.
-  claim before Table.read(text) { last io.read_text returned contents and contents == text }
-  claim before printout.convert_all(_, rules) {
-    last Table.read returned read and identical(read, rules)
+fn run(form: Form, file: cli.File?, table_file: cli.File, register_file: cli.File?) -> u8 {
+  // Lots are judged by the table and the register that were read from the user's files.
+  claim before printout.convert_all(_, judge) {
+    last read_judge returned some(read) and identical(read, judge)
   }
 
   // The lots are converted, in the direction that was asked for, unless a file can't be used.
   claim before printout.convert_all(direction, _) { direction == form }
   claim printout.convert_all called
-    or io.read_text failed
-    or Table.read failed
+    or read_judge failed
+    or read_judge returned none
     or io.reader_or_stdin failed
 
   // Nothing goes wrong after the conversion has finished.
@@ -68,18 +70,53 @@ fn run(form: Form, file: cli.File?, table_file: cli.File) -> u8 {
   claim never uses Stdout except [printout.convert_all]
   claim never uses Console except [printout.convert_all]
 
-  rules = Table.read(io.read_text(table_file.path())) catch isolation.BadTable(bad) {
-    complain(table_file.text(), bad.line, messages.bad_table(bad.problem))
-    return could_not_run
-  }
-
+  judge = read_judge(table_file, register_file) else return could_not_run
   input = io.reader_or_stdin(file?.path())
   var were_all_converted = false
   with Complaints = ByFileAndLine { file_name: file?.text() else "stdin" } {
-    were_all_converted = printout.convert_all(form, rules, input)
+    were_all_converted = printout.convert_all(form, judge, input)
   }
 
   if were_all_converted { 0 } else { some_were_refused }
+}
+
+// Returns none once it has complained of a bad table or register.
+fn read_judge(table_file: cli.File, register_file: cli.File?) -> Judge? {
+  claim before Table.read(text) { last io.read_text returned contents and contents == text }
+  claim before Register.read(lines) { last read_lines returned contents and contents == lines }
+  claim if succeeds and result is some(judge) {
+    (last Table.read returned rules and identical(rules, judge.rules))
+      and if register_file is none {
+        judge.register.lots.is_empty()
+      } else {
+        last Register.read returned register and identical(register, judge.register)
+      }
+  }
+
+  claim if succeeds {
+    (result is none) == (Table.read failed or Register.read failed)
+  }
+
+  claim if fails { io.read_text failed or read_lines failed }
+
+  rules = Table.read(io.read_text(table_file.path())) catch isolation.BadTable(bad) {
+    complain(table_file.text(), bad.line, messages.bad_table(bad.problem))
+    return none
+  }
+
+  file = register_file else return Judge.new(rules, Register.empty())
+  register = Register.read(read_lines(file)) catch Complaint(complaint) {
+    complain(file.text(), complaint.line, complaint.message)
+    return none
+  }
+
+  Judge.new(rules, register)
+}
+
+fn read_lines(file: cli.File) -> List<List<u8>> {
+  var lines = List<List<u8>>()
+  io.reader(file.path()).each_line(line => lines.push(line))
+  lines
 }
 
 type ByFileAndLine { file_name: Text }

@@ -165,7 +165,7 @@ test "nothing is converted without a good table" with scenarios {
 
 test "a missing file is named" with scenarios {
   with_tool(() => {
-    expect run_command(each("read -t x labels", "read -t t.csv x"))
+    expect run_command(each("read -t x labels", "read -t t.csv x", "read -t t.csv --register x"))
       == CommandResult { exit_code: 2, stderr: "seedlabel: x: no such file or folder\n" }
   })
 }
@@ -433,6 +433,230 @@ test "a number or a list of parents that breaks the notation is malformed" with 
     for line in 3..=7 {
       expect run.stderr.contains("stdin:{line}: malformed label: Parents should")
     }
+  })
+}
+
+// ## The register
+
+fn run_with_register(command: Str, register: Str, input: Str = "") -> CommandResult {
+  write_file("lots.txt", register)
+  run_with_rows("{command} --register lots.txt", squash_rows, input)
+}
+
+const library = """
+  squash|Delicata|2026|26-1|25-1|-|hand pollination|-|pure
+  squash|Delicata|2026|26-2|25-2|+Delicata|hand pollination|-|pure
+
+  squash|Delicata|2025|25-1|-|?Acorn,??|distance|200m|-
+  Squash|DELICATA|2025|25-2|-|-|distance|800m|pure
+  squash|Delicata|2026|B26|25-2|-|hand pollination|-|pure
+  kale|Lacinato|2024|??|none|-|pure
+
+  """
+
+test "a parent is never looked up among the lots that are being converted" with scenarios {
+  input = """
+    squash|Delicata|2026|26-1|-|-|hand pollination|-|pure
+    squash|Delicata|2027|27-1|26-1|-|hand pollination|-|pure
+    squash|Delicata|2027| 027-b | 26-2 , a26 |?Acorn,??|hand pollination|-|-
+    squash|Delicata|2027|-|hand pollination|-|pure
+
+    """
+
+  stdout = """
+    Crop: squash
+    Variety: Delicata
+    Harvest year: 2026
+    Lot: 26-1
+    Parents: none recorded
+    Pollen: none recorded
+    Isolation: hand pollination
+    Distance: not recorded
+    Purity: claimed
+
+    Crop: squash
+    Variety: Delicata
+    Harvest year: 2027
+    Lot: 027-b
+    Parents: 26-2, a26
+    Pollen: possible Acorn, unknown
+    Isolation: hand pollination
+    Distance: not recorded
+    Purity: not claimed
+
+    Crop: squash
+    Variety: Delicata
+    Harvest year: 2027
+    Pollen: none recorded
+    Isolation: hand pollination
+    Distance: not recorded
+    Purity: claimed
+
+    """
+
+  stderr = """
+    stdin:2: purity claim refused for squash "Delicata", 2027
+      - parent 26-1 is not in the register
+
+    """
+
+  with_tool(() => {
+    expect run_with_rows("read", squash_rows, input)
+      == CommandResult { exit_code: 1, stdout, stderr }
+  })
+}
+
+test "a record's claim is refused for a doubt two generations back" with scenarios {
+  input = """
+    Crop: squash
+    Variety: Delicata
+    Harvest year: 2027
+    Lot: 27-1
+    Parents: 26-2, 26-1
+    Pollen: none recorded
+    Isolation: hand pollination
+    Distance: not recorded
+    Purity: claimed
+
+    Crop: squash
+    Variety: Delicata
+    Harvest year: 2027
+    Lot: 27-2
+    Parents: b26, 26-2
+    Pollen: none recorded
+    Isolation: hand pollination
+    Distance: not recorded
+    Purity: claimed
+
+    Crop: squash
+    Variety: Delicata
+    Harvest year: 2027
+    Lot: 27-3
+    Parents: 26-1
+    Pollen: none recorded
+    Isolation: hand pollination
+    Distance: not recorded
+    Purity: not claimed
+
+    Crop: squash
+    Variety: Delicata
+    Harvest year: 2027
+    Lot: 27-4
+    Pollen: none recorded
+    Isolation: hand pollination
+    Distance: not recorded
+    Purity: claimed
+
+    """
+
+  stdout = """
+    squash|Delicata|2027|27-2|b26,26-2|-|hand pollination|-|pure
+    squash|Delicata|2027|27-3|26-1|-|hand pollination|-|-
+
+    """
+
+  stderr = """
+    stdin:1: purity claim refused for squash "Delicata", 2027
+      - parent 26-1 claims purity, but that claim is refused
+    stdin:31: malformed record: it has no "Parents:" line
+
+    """
+
+  with_tool(() => {
+    expect run_with_register("write", library, input)
+      == CommandResult { exit_code: 1, stdout, stderr }
+  })
+}
+
+test "a refusal says what each parent lacks" with scenarios {
+  register = """
+    squash|Acorn|2026|acorn|-|-|hand pollination|-|pure
+    squash|Delicata|2028|later|-|-|hand pollination|-|pure
+    squash|Delicata|2026|quiet|-|-|hand pollination|-|-
+    squash|Delicata|2026|close|-|-|distance|799m|pure
+    squash|Delicata|2027|spring|-|-|hand pollination|-|pure
+    squash|Unknown|2026|u1|-|-|hand pollination|-|pure
+    squash|Unknown|2026|u2|-|-|hand pollination|-|pure
+
+    """
+
+  input = """
+    squash|Delicata|2027|27-1|acorn|-|hand pollination|-|pure
+    squash|Delicata|2027|27-2|later|-|hand pollination|-|pure
+    squash|Delicata|2027|27-3|quiet|-|hand pollination|-|pure
+    squash|Delicata|2027|27-4|close|-|hand pollination|-|pure
+    squash|Delicata|2027|27-5|spring|-|hand pollination|-|pure
+    squash|Unknown|2027|u3|u1,u2|-|hand pollination|-|pure
+    squash|Unknown|2027|u4|u1|-|hand pollination|-|pure
+
+    """
+
+  stdout = """
+    Crop: squash
+    Variety: Delicata
+    Harvest year: 2027
+    Lot: 27-5
+    Parents: spring
+    Pollen: none recorded
+    Isolation: hand pollination
+    Distance: not recorded
+    Purity: claimed
+
+    Crop: squash
+    Variety: Unknown
+    Harvest year: 2027
+    Lot: u4
+    Parents: u1
+    Pollen: none recorded
+    Isolation: hand pollination
+    Distance: not recorded
+    Purity: claimed
+
+    """
+
+  stderr = """
+    stdin:1: purity claim refused for squash "Delicata", 2027
+      - parent acorn is another variety, "Acorn"
+    stdin:2: purity claim refused for squash "Delicata", 2027
+      - parent later was harvested in 2028, after 2027
+    stdin:3: purity claim refused for squash "Delicata", 2027
+      - parent quiet doesn't claim purity
+    stdin:4: purity claim refused for squash "Delicata", 2027
+      - parent close claims purity, but that claim is refused
+    stdin:6: purity claim refused for squash "Unknown", 2027
+      - the variety is unknown, so its parents needn't be of one variety
+
+    """
+
+  with_tool(() => {
+    expect run_with_register("read", register, input)
+      == CommandResult { exit_code: 1, stdout, stderr }
+  })
+}
+
+test "nothing is converted if a lot in the register is its own ancestor" with scenarios {
+  register = """
+    squash|Delicata|2026|a|b|-|hand pollination|-|pure
+    squash|Delicata|2026|b|c|-|hand pollination|-|-
+    squash|Delicata|2026|c|A|-|hand pollination|-|pure
+
+    """
+
+  with_tool(() => {
+    expect run_with_register("read", register, "squash|Delicata|2027|-|hand pollination|-|pure\n")
+      == CommandResult {
+        exit_code: 2,
+        stderr: "lots.txt:1: bad register: lot a is its own ancestor\n",
+      }
+  })
+}
+
+test "a register from Windows is read" with scenarios {
+  input = "squash|Delicata|2027|27-1|26-2|-|hand pollination|-|pure\n"
+  with_tool(() => {
+    register = "\u{feff}{library.trim().replace("\n", "\r\n")}"
+    run = run_with_register("read", register, input)
+    expect (run.exit_code, run.stderr) == (0, "")
   })
 }
 

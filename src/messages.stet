@@ -2,6 +2,7 @@
 import printf
 import unicode
 import ./convert { Refusal }
+import ./descent { Flaw, Lack }
 import ./isolation
 import ./lot { Field, Lot }
 import ./purity { Shortfall }
@@ -13,11 +14,13 @@ pub fn refusal(refused: Refusal) -> Text {
   // It ends with a line for each reason, so that none is left out.
   claim result.ends_with(
     refused.shortfalls.flat_map(shortfall => reason_line(refused.lot, shortfall).bytes)
+      + refused.flaws.flat_map(flaw => flaw_line(refused.lot, flaw).bytes)
   )
 
   lot = refused.lot
   var message = "purity claim refused for {lot.crop} \"{lot.variety}\", {lot.year}"
   for shortfall in refused.shortfalls { message.add(reason_line(lot, shortfall)) }
+  for flaw in refused.flaws { message.add(flaw_line(lot, flaw)) }
   message
 }
 
@@ -38,6 +41,24 @@ fn what_is_lacking(lot: Lot, shortfall: Shortfall) -> Text {
     :foreign_pollen(:possible(name)) =>
       "\"{name}\" is a possible pollen source, and another variety"
     :foreign_pollen(:unknown) => "a pollen source is unknown, so it may be another variety"
+  }
+}
+
+fn flaw_line(lot: Lot, flaw: Flaw) -> Text {
+  match flaw {
+    :pooled_unknown => "\n  - the variety is unknown, so its parents needn't be of one variety"
+    :parent(number, lack) => "\n  - parent {number} {what_parent_lacks(lot, lack)}"
+  }
+}
+
+fn what_parent_lacks(lot: Lot, lack: Lack) -> Text {
+  match lack {
+    :missing => "is not in the register"
+    :other_crop(crop) => "is another crop, \"{crop}\""
+    :other_variety(variety) => "is another variety, \"{variety}\""
+    :later(year) => "was harvested in {year}, after {lot.year}"
+    :unclaimed => "doesn't claim purity"
+    :refused => "claims purity, but that claim is refused"
   }
 }
 

@@ -15,6 +15,18 @@ test "a refusal names the lot, and gives each reason a line" {
       """
 }
 
+test "the lot's own reasons come before its parents'" {
+  lot = label.read("okra|Unknown|2025|c|a,B|-|bag|-|pure")
+  flaws: List<Flaw> = [:pooled_unknown, :parent("a", :other_crop("pea")), :parent("B", :missing)]
+  expect refusal(Refusal { lot, shortfalls: [:crop_not_covered], flaws }) == """
+    purity claim refused for okra "Unknown", 2025
+      - the table doesn't cover the crop "okra"
+      - the variety is unknown, so its parents needn't be of one variety
+      - parent a is another crop, "pea"
+      - parent B is not in the register
+    """
+}
+
 test "each reason says what was needed" {
   needed = Distance { amount: 800, unit: :meters }
   expect lacking(:method_not_covered(["bag", "distance"]))

@@ -5,7 +5,7 @@ import ./batch {
   Complaint, Entry, Excerpt, Form, Splitter, entries_in, excerpts, is_blank, is_converted,
   is_convertible, is_in_record, lines_of, other, says,
 }
-import ./isolation { Table }
+import ./descent { Judge }
 import ./label
 import ./lot { Lot, byte_order_mark }
 import ./record
@@ -16,20 +16,20 @@ pub port Complaints {
 }
 
 // Returns whether every lot was converted.
-pub fn convert_all(form: Form, rules: Table, take input: io.Reader) -> Bool {
+pub fn convert_all(form: Form, judge: Judge, take input: io.Reader) -> Bool {
   // The lots that can be converted are printed, once each and in order, and nothing else is.
   claim if succeeds {
     io.printed() is some(output)
-      and is_printout(form, convertible(form, rules, entries_read(form)), output)
+      and is_printout(form, convertible(form, judge, entries_read(form)), output)
   }
 
   // Each of the others gets one complaint, in order, at one of its own lines.
   claim if succeeds {
-    are_complaints_of(inconvertible(form, rules, entries_read(form)), complaints_made())
+    are_complaints_of(inconvertible(form, judge, entries_read(form)), complaints_made())
   }
 
   claim if succeeds {
-    result == inconvertible(form, rules, entries_read(form)).is_empty()
+    result == inconvertible(form, judge, entries_read(form)).is_empty()
   }
 
   // It reads to the end, and only a failure to read or to write stops it.
@@ -44,10 +44,10 @@ pub fn convert_all(form: Form, rules: Table, take input: io.Reader) -> Bool {
       and after Stdout.write returned _ { Stdout.flush returned :done }
   }
 
-  var splitter = Splitter.new(form), printer = Printer { form, rules }
+  var splitter = Splitter.new(form), printer = Printer { form, judge }
   while input.read_line() is some(line) {
     invariant splitter.form == form and splitter.seen == lines_read()
-    invariant printer.form == form and identical(printer.rules, rules)
+    invariant printer.form == form and identical(printer.judge, judge)
     invariant printer.handled == splitter.completed()
     invariant io.printed() == printer.output and complaints_made() == printer.complaints
 
@@ -70,37 +70,37 @@ fn flush_output() {
 
 type Printer {
   form: Form,
-  rules: Table,
+  judge: Judge,
   has_printed: Bool = false,
   has_complained: Bool = false,
   handled: ProofOnly<[Excerpt]> = proof_only([]),
   output: ProofOnly<List<u8>> = proof_only([]),
   complaints: ProofOnly<List<Complaint>> = proof_only([]),
 }
-  claim is_printout(@form, convertible(@form, @rules, @handled), @output)
-  claim are_complaints_of(inconvertible(@form, @rules, @handled), @complaints)
+  claim is_printout(@form, convertible(@form, @judge, @handled), @output)
+  claim are_complaints_of(inconvertible(@form, @judge, @handled), @complaints)
   claim @has_printed == (@output != "") and @has_complained == (@complaints.size > 0)
 
 fn Printer.handle(edit self, entry: Entry) {
-  claim @form == old @form and identical(@rules, old @rules)
+  claim @form == old @form and identical(@judge, old @judge)
   claim @handled == old @handled + excerpts(entry)
   claim io.printed() is some(added) and @output == old @output + added
   claim @complaints == old @complaints + complaints_made()
 
   spec excerpt = excerpts(entry)[0]
-  spec earlier = convertible(@form, @rules, @handled)
-  proof sorts_one_more(@form, @rules, @handled, excerpt)
+  spec earlier = convertible(@form, @judge, @handled)
+  proof sorts_one_more(@form, @judge, @handled, excerpt)
   @handled = proof_only(@handled + [excerpt])
-  text = entry.converted(@form, @rules) catch complaint {
+  text = entry.converted(@form, @judge) catch complaint {
     Complaints.add(complaint)
     @has_complained = true
     @complaints = proof_only(@complaints + [complaint])
-    prove identical(convertible(@form, @rules, @handled), earlier)
+    prove identical(convertible(@form, @judge, @handled), earlier)
     return
   }
 
   proof one_more(@form, earlier, @output, excerpt, text)
-  prove identical(convertible(@form, @rules, @handled), earlier + [excerpt])
+  prove identical(convertible(@form, @judge, @handled), earlier + [excerpt])
   if @has_printed and @form == :labels { Stdout.write("\n") }  // A blank line separates records.
   Stdout.write("{text}\n")
   @has_printed = true
@@ -119,12 +119,12 @@ spec fn lines_read() -> [[u8]] {
   })
 }
 
-spec fn convertible(form: Form, rules: Table, entries: [Excerpt]) -> [Excerpt] {
-  entries.filter(entry => is_convertible(form, rules, entry.lines))
+spec fn convertible(form: Form, judge: Judge, entries: [Excerpt]) -> [Excerpt] {
+  entries.filter(entry => is_convertible(form, judge, entry.lines))
 }
 
-spec fn inconvertible(form: Form, rules: Table, entries: [Excerpt]) -> [Excerpt] {
-  entries.filter(entry => not is_convertible(form, rules, entry.lines))
+spec fn inconvertible(form: Form, judge: Judge, entries: [Excerpt]) -> [Excerpt] {
+  entries.filter(entry => not is_convertible(form, judge, entry.lines))
 }
 
 spec fn complaints_made() -> [Complaint] { Complaints.add.calls.map(call => call.args.complaint) }
@@ -153,15 +153,15 @@ spec fn gap(form: Form, output: [u8]) -> [u8] {
   if form == :labels and output != "" { "\n" } else { "" }
 }
 
-proof fn sorts_one_more(form: Form, rules: Table, entries: [Excerpt], entry: Excerpt) {
-  spec is_good = is_convertible(form, rules, entry.lines)
+proof fn sorts_one_more(form: Form, judge: Judge, entries: [Excerpt], entry: Excerpt) {
+  spec is_good = is_convertible(form, judge, entry.lines)
   claim identical(
-    convertible(form, rules, entries + [entry]),
-    convertible(form, rules, entries) + if is_good { [entry] } else { [] },
+    convertible(form, judge, entries + [entry]),
+    convertible(form, judge, entries) + if is_good { [entry] } else { [] },
   )
   claim identical(
-    inconvertible(form, rules, entries + [entry]),
-    inconvertible(form, rules, entries) + if is_good { [] } else { [entry] },
+    inconvertible(form, judge, entries + [entry]),
+    inconvertible(form, judge, entries) + if is_good { [] } else { [entry] },
   )
 }
 

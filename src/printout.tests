@@ -1,5 +1,7 @@
 import system { FakeStdin, FakeStdout }
 import tasks
+import ./isolation { Table }
+import ./register { Register }
 
 data Ignored {}
 
@@ -25,11 +27,9 @@ test "lost output stops the run before it waits for more input" (
   // The next line has been begun, and the input only ends in an hour.
   Stdin.input.grow_by(bytes_of_next_line % 3, 'x')
   Stdin.after(1h, "\n")
+  judge = Judge.new(Table { crops: Map() }, Register.empty())
   start = Clock.monotonic()
-  expect convert_all(form, Table { crops: Map() }, io.stdin()) fails io.Error {
-    path: "standard output",
-    ..,
-  }
+  expect convert_all(form, judge, io.stdin()) fails io.Error { path: "standard output", .. }
 
   expect Clock.monotonic() - start < 1m
 }
