@@ -43,6 +43,13 @@ pub fn Judge.new(take rules: Table, take register: Register) -> Judge {
   Judge { rules, register, upheld }
 }
 
+// Whether the registered lot with this number makes a claim that stands.
+pub fn Judge.upholds(self, number: Str) -> Bool {
+  claim if @register.find(number) is some(lot) { result == (lot.is_claimed_pure and @accepts(lot)) }
+
+  @upheld.has(number_key(number))
+}
+
 // Returns everything in the lot's descent that stands against its claim, if it makes one.
 pub fn Judge.flaws(self, lot: Lot) -> List<Flaw> {
   claim result.is_empty() == (not lot.is_claimed_pure or is_well_bred(@register, @upheld, lot))

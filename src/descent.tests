@@ -58,7 +58,7 @@ pub type Oddity = pea | acorn | later | unclaimed | unbagged | doubtful | missin
 pub data Sown { oddity: Oddity?, is_odd: Bool, parents: [u8; 2], parent_count: u8 }
 pub type Family = List<Sown> where 1 <= it.size <= 8
 
-fn Sown.has(self, oddity: Oddity) -> Bool { @is_odd and @oddity == oddity }
+pub fn Sown.has(self, oddity: Oddity) -> Bool { @is_odd and @oddity == oddity }
 
 // A lot's parents come before it in its family.
 pub fn parents_in(family: Family, at: Int) -> List<Int> {

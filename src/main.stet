@@ -1,12 +1,15 @@
 // seedlabel read --table TABLE [--register FILE] [FILE]
 // seedlabel write --table TABLE [--register FILE] [FILE]
+// seedlabel trace --table TABLE --register FILE NUMBER
 import cli
 import io
 import printf
 import system { Stdout }
+import ./ancestry
 import ./batch { Complaint, Form }
 import ./descent { Judge }
 import ./isolation { Table }
+import ./lineage { Number }
 import ./messages
 import ./printout { Complaints }
 import ./register { Register }
@@ -16,28 +19,41 @@ import ./register { Register }
 // Its fields are crop, variety, year, pollen, isolation, distance, and "pure" or "-".
 // After the year it may have the lot's number, and its parents' or "-", as in 2027|27-1|26-1,26-2.
 type Command =
-  | read(file: cli.File?, Options)   // turn labels into records, from FILE or standard input
+  | read(file: cli.File?, Options)  // turn labels into records, from FILE or standard input
   | write(file: cli.File?, Options)  // turn records into labels, from FILE or standard input
+  | trace(number: TypedNumber, TraceOptions)  // list a lot of the register, and its ancestors
 
 data Options {
   rules: cli.File,      // what supports purity, as CSV with the columns crop,method,min_distance
   register: cli.File?,  // the library's labels, one to a line, where parents are looked up
 }
 
+data TraceOptions {
+  rules: cli.File,     // what supports purity, as CSV with the columns crop,method,min_distance
+  register: cli.File,  // the library's labels, one to a line
+}
+
+type TypedNumber = Text
+  where Number.of(it.trim()) is not none, "should be a lot's number, such as 27-1"
+
 Command is cli.Cli
 Options is cli.Cli { rules as "-t --table TABLE", register as "--register FILE" }
+TraceOptions is cli.Cli { rules as "-t --table TABLE", register as "--register FILE" }
 
 const some_were_refused: u8 = 1
+const some_are_missing: u8 = 1
 const could_not_run: u8 = 2
 
 fn main() -> u8 {
   // Once a run has begun, the program succeeds exactly when that run does.
   claim run never called or (result == 0) == run returned 0
+  claim run_trace never called or (result == 0) == run_trace returned 0
 
   command = cli.read<Command>("seedlabel") catch e { return cli.report(e) }
   match command {
     :read(file, options) => run(:labels, file, options.rules, options.register)
     :write(file, options) => run(:records, file, options.rules, options.register)
+    :trace(number, options) => run_trace(number, options.rules, options.register)
   } catch e {
     io.print_error("seedlabel: {e.unquoted()}")
     could_not_run
@@ -78,6 +94,24 @@ fn run(form: Form, file: cli.File?, table_file: cli.File, register_file: cli.Fil
   }
 
   if were_all_converted { 0 } else { some_were_refused }
+}
+
+fn run_trace(typed: TypedNumber, table_file: cli.File, register_file: cli.File) -> u8 {
+  // It's the lot that was asked for that's traced, by the user's table and register.
+  claim before ancestry.print_trace(judge, start) {
+    start == typed.trim() and last read_judge returned some(read) and identical(read, judge)
+  }
+
+  claim if succeeds { (result == 0) == ancestry.print_trace returned true }
+
+  // Nothing else is printed.
+  claim ancestry.print_trace.calls.size <= 1
+  claim never uses Stdout except [ancestry.print_trace]
+  claim never uses Console except [ancestry.print_trace]
+
+  number = Number.of(typed.trim()) else panic("the command line was checked")
+  judge = read_judge(table_file, register_file) else return could_not_run
+  if ancestry.print_trace(judge, number) { 0 } else { some_are_missing }
 }
 
 // Returns none once it has complained of a bad table or register.

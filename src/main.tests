@@ -660,6 +660,79 @@ test "a register from Windows is read" with scenarios {
   })
 }
 
+// ## Traces
+
+test "a trace goes back a generation at a time, and shows each lot once" with scenarios {
+  register = library + "squash|Delicata|2027|A27|26-2,26-1,b26|-|hand pollination|-|pure\n"
+  stdout = """
+    A27: Delicata squash, 2027; parents: 26-2, 26-1, b26; pollen: none recorded; purity: refused
+    26-2: Delicata squash, 2026; parents: 25-2; pollen: known Delicata; purity: upheld
+    26-1: Delicata squash, 2026; parents: 25-1; pollen: none recorded; purity: refused
+    B26: Delicata squash, 2026; parents: 25-2; pollen: none recorded; purity: upheld
+    25-2: DELICATA Squash, 2025; parents: none recorded; pollen: none recorded; purity: upheld
+    25-1: Delicata squash, 2025; parents: none recorded; pollen: possible Acorn, unknown; purity: not claimed
+
+    """
+
+  with_tool(() => {
+    for lines in [register, register.lines().reversed().join("\n")] {
+      expect run_with_register("trace a27", lines) == CommandResult { stdout }
+    }
+  })
+}
+
+test "a missing ancestor is shown as it's first met" with scenarios {
+  register = """
+    squash|Delicata|2026|26-1|GIFT,25-1|-|hand pollination|-|pure
+    squash|Delicata|2027|27-1|26-1,gift|-|hand pollination|-|-
+    squash|Delicata|2025|25-1|-|-|hand pollination|-|pure
+
+    """
+
+  stdout = """
+    27-1: Delicata squash, 2027; parents: 26-1, gift; pollen: none recorded; purity: not claimed
+    26-1: Delicata squash, 2026; parents: GIFT, 25-1; pollen: none recorded; purity: refused
+    gift: not in the register
+    25-1: Delicata squash, 2025; parents: none recorded; pollen: none recorded; purity: upheld
+
+    """
+
+  with_tool(() => {
+    expect run_with_register("trace 27-1", register) == CommandResult { exit_code: 1, stdout }
+  })
+}
+
+test "the lot that's asked for may be missing, and may have spaces around it" with scenarios {
+  with_tool(() => {
+    expect run_with_register("trace {each("Gift", "' Gift '")}", library)
+      == CommandResult { exit_code: 1, stdout: "Gift: not in the register\n" }
+  })
+}
+
+test "a trace needs a register and a well-formed number" with scenarios {
+  with_tool(() => {
+    run = run_with_register("trace {each("", "''", "-7", "26_1", "26-1,26-2", "'26 1'")}", library)
+    expect (run.exit_code, run.stdout) == (2, "")
+    expect run_command("trace -t t.csv 26-1").exit_code == 2
+  })
+}
+
+test "nothing is traced if two lots in the register have one number" with scenarios {
+  register = """
+    squash|Delicata|2025|25-1|-|-|hand pollination|-|pure
+    squash|Delicata|2026|b26|-|-|hand pollination|-|pure
+    squash|Delicata|2026|B26|-|??|hand pollination|-|-
+
+    """
+
+  with_tool(() => {
+    expect run_with_register("trace 25-1", register) == CommandResult {
+      exit_code: 2,
+      stderr: "lots.txt:3: bad register: lot B26 has the same number as the lot on line 2\n",
+    }
+  })
+}
+
 // ## Whole runs against a model
 
 type Kind = doubtful | pure | unsupported | lost_comma | padded_year

@@ -64,7 +64,7 @@ pub fn convert_all(form: Form, judge: Judge, take input: io.Reader) -> Bool {
   not printer.has_complained
 }
 
-fn flush_output() {
+pub fn flush_output() {
   if Stdout.flush() is :failed(reason) { fail io.Error { path: "standard output", reason } }
 }
 

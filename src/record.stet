@@ -135,7 +135,7 @@ fn read_lineage(lines: [Text]) -> Lineage? {
   Lineage.read(value_of(lines, :number), value_of(lines, :parents), :in_record)
 }
 
-fn write_pollen(pollen: [Source]) -> Text {
+pub fn write_pollen(pollen: [Source]) -> Text {
   claim result == pollen_text(pollen)
 
   if pollen.is_empty() { "none recorded" } else { pollen.map(write_source).join(", ") }

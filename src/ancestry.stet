@@ -1,0 +1,92 @@
+// Traces a lot back through the register.
+import io
+import system { Stdout }
+import ./descent { Judge }
+import ./lineage { Number, number_key, write_parents }
+import ./printout { flush_output }
+import ./record { write_pollen }
+import ./register { Register, number_of }
+
+// Prints a line for the lot and for each ancestor, and returns whether all are in the register.
+pub fn print_trace(judge: Judge, start: Number) -> Bool {
+  spec numbers = lots_met(judge.register, start)
+  claim if succeeds {
+    io.printed() == numbers.flat_map(number => line_for(judge, number).bytes)
+  }
+
+  claim if succeeds {
+    result == every number in numbers { judge.register.find(number) is not none }
+  }
+
+  // No output was lost.
+  claim if succeeds { last Stdout.flush returned :done }
+
+  met = lots_met(judge.register, start)
+  for number in met { Stdout.write(line_for(judge, number)) }
+  flush_output()
+  met.all(number => judge.register.find(number) is not none)
+}
+
+// Returns the lot and its ancestors, a generation at a time, each spelled as it's first met.
+fn lots_met(register: Register, start: Number) -> List<Number> {
+  claim result.size > 0 and result[0] == start
+
+  // Every ancestor is there, just once, and no other lot is.
+  claim has_parents_of(register, result, result.size)
+  claim are_distinct(result) and are_ancestors(register, result)
+
+  var met: List<Number> = [start], keys = Set.of([number_key(start)]), done = 0
+  while done < met.size {
+    child = copy met[done]
+    for parent in parents_of(register, child) {
+      if keys.add(number_key(parent)) { met.push(parent) }
+    }
+
+    done += 1
+  }
+
+  met
+}
+
+fn parents_of(register: Register, number: Str) -> [Number] {
+  if register.find(number) is some(lot) { lot.parents() } else { [] }
+}
+
+fn line_for(judge: Judge, number: Number) -> Text {
+  lot = judge.register.find(number) else return "{number}: not in the register\n"
+  parents = write_parents(lot.parents(), :in_record)
+  purity = if judge.upholds(number) {
+    "upheld"
+  } else if lot.is_claimed_pure {
+    "refused"
+  } else {
+    "not claimed"
+  }
+
+  "{number_of(lot)}: {lot.variety} {lot.crop}, {lot.year}; parents: {parents}; "
+    + "pollen: {write_pollen(lot.pollen)}; purity: {purity}\n"
+}
+
+// ## For the proofs
+
+// The list has every parent of its first `count` lots.
+spec fn has_parents_of(register: Register, met: [Number], count: Int) -> Bool {
+  every at, child in met {
+    at >= count or every parent in parents_of(register, child) { is_among(met, parent) }
+  }
+}
+
+spec fn is_among(met: [Number], number: Number) -> Bool {
+  any other in met { number_key(other) == number_key(number) }
+}
+
+spec fn are_distinct(met: [Number]) -> Bool {
+  every at, number in met { not is_among(met[..at], number) }
+}
+
+// Each lot after the first is a parent of an earlier one.
+spec fn are_ancestors(register: Register, met: [Number]) -> Bool {
+  every at in 1..met.size {
+    any child in met[..at] { parents_of(register, child).has(met[at]) }
+  }
+}
