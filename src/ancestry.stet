@@ -37,15 +37,33 @@ fn lots_met(register: Register, start: Number) -> List<Number> {
 
   var met: List<Number> = [start], keys = Set.of([number_key(start)]), done = 0
   while done < met.size {
-    child = copy met[done]
-    for parent in parents_of(register, child) {
-      if keys.add(number_key(parent)) { met.push(parent) }
-    }
+    invariant 0 <= done <= met.size and met.size > 0 and met[0] == start and are_keys_of(keys, met)
+    invariant has_parents_of(register, met, done)
+    invariant are_distinct(met) and are_ancestors(register, met)
 
+    child = copy met[done]
+    meet(parents_of(register, child), edit met, edit keys)
     done += 1
   }
 
   met
+}
+
+// Adds those of the parents that haven't been met yet.
+fn meet(parents: [Number], edit met: List<Number>, edit keys: Set<Text>) {
+  proved require are_keys_of(keys, met), are_distinct(met)
+
+  claim are_keys_of(keys, met) and are_distinct(met)
+  claim adds_from(parents, old met, met)
+  claim every parent in parents { is_among(met, parent) }
+
+  for at, parent in parents {
+    invariant are_keys_of(keys, met) and are_distinct(met)
+    invariant adds_from(parents, old met, met)
+    invariant every earlier in parents[..at] { keys.has(number_key(earlier)) }
+
+    if keys.add(number_key(parent)) { met.push(parent) }
+  }
 }
 
 fn parents_of(register: Register, number: Str) -> [Number] {
@@ -89,4 +107,14 @@ spec fn are_ancestors(register: Register, met: [Number]) -> Bool {
   every at in 1..met.size {
     any child in met[..at] { parents_of(register, child).has(met[at]) }
   }
+}
+
+spec fn are_keys_of(keys: Set<Text>, met: [Number]) -> Bool {
+  (every number in met { keys.has(number_key(number)) }) and every key in keys {
+    any number in met { number_key(number) == key }
+  }
+}
+
+spec fn adds_from(parents: [Number], before: [Number], after: [Number]) -> Bool {
+  before.is_prefix_of(after) and every at in before.size..after.size { parents.has(after[at]) }
 }

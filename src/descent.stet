@@ -27,16 +27,23 @@ pub fn Judge.new(take rules: Table, take register: Register) -> Judge {
 
   var upheld = Set<Text>()
   for at, key in register.order {
-    invariant every other, lot in register.lots {
-      upheld.has(other)
-        == (register.order[..at].has(other) and stands(rules, register, upheld, lot))
+    invariant every other in upheld { register.order[..at].has(other) }
+    invariant every other in register.order[..at] {
+      upheld.has(other) == stands(rules, register, upheld, register.lots[other])
     }
 
+    spec before = upheld
     lot = register.lots[key]
     if lot.is_claimed_pure
         and purity.shortfalls(rules, lot).is_empty()
         and flaws_of(register, upheld, lot).is_empty() {
       upheld.add(key)
+    }
+
+    // The lots so far have their parents before this one, so it changes none of their verdicts.
+    prove every i in 0..=at {
+      earlier = register.lots[register.order[i]]
+      is_well_bred(register, upheld, earlier) == is_well_bred(register, before, earlier)
     }
   }
 
@@ -70,8 +77,16 @@ fn flaws_of(register: Register, upheld: Set<Text>, lot: Lot) -> List<Flaw> {
 
   // Two lots that nobody can name needn't be of one variety.
   if lot.parents().size >= 2 and match_key(lot.variety) == "unknown" { found.push(:pooled_unknown) }
-  for number in lot.parents() {
-    for lack in lacks_of(register, upheld, lot, number) { found.push(:parent(number, lack)) }
+  for at, number in lot.parents() {
+    invariant found.has(:pooled_unknown) == is_pooled_unknown(lot)
+    invariant every parent: Number {
+      every lack: Lack {
+        found.has(:parent(parent, lack))
+          == (lot.parents()[..at].has(parent) and has_lack(register, upheld, lot, parent, lack))
+      }
+    }
+
+    found.append(lacks_of(register, upheld, lot, number).map(lack => Flaw.parent(number, lack)))
   }
 
   found

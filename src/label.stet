@@ -41,7 +41,7 @@ pub fn read(label: Str) -> Lot {
     if says(label, meant) { succeeds and result == meant }
   }
 
-  prove every written: Lot { has_its_fields(written) } by { splits_into_fields(written) }
+  prove every written: Lot { says(label_text(written), written) } by { says_itself(written) }
 
   fields = label.split('|').list()
   if fields.size is not 7 | 9 { fail WrongFieldCount { found: fields.size } }

@@ -56,6 +56,9 @@ pub fn read(lines: [Text]) -> Lot {
     if says(lines, meant) { succeeds and result == meant }
   }
 
+  // A line that's pointed at is one of these.
+  claim if fails BadLayout(problem) { points_into(lines, problem) }
+
   prove every written: Lot {
     if is_record_of(lines, written) { says(lines, written) }
   } by {
@@ -111,6 +114,7 @@ fn is_heading_for(heading: Str, field: Field) -> Bool {
 
 fn check_headings(lines: [Text]) {
   claim succeeds == has_distinct_headings(lines)
+  claim if fails BadLayout(problem) { points_into(lines, problem) }
 
   for at, line in lines {
     field = field_of(line) else fail BadLayout.unknown_heading(at)
@@ -217,10 +221,19 @@ fn read_purity(text: Str) -> Bool {
 // Each line gives a field of its own, and each of the lot's fields has a line that says what it
 // holds.
 pub spec fn says(lines: [[u8]], lot: Lot) -> Bool {
-  has_distinct_headings(lines) and says_lineage(lines, lot.lineage) and every field: Field {
-    field is :number | :parents
-      or (given_value(lines, field) is some(text) and says_value(text, lot, field))
-  }
+  has_distinct_headings(lines)
+    and says_field(lines, lot, :crop)
+    and says_field(lines, lot, :variety)
+    and says_field(lines, lot, :year)
+    and says_lineage(lines, lot.lineage)
+    and says_field(lines, lot, :pollen)
+    and says_field(lines, lot, :method)
+    and says_field(lines, lot, :distance)
+    and says_field(lines, lot, :purity)
+}
+
+spec fn says_field(lines: [[u8]], lot: Lot, field: Field) -> Bool {
+  given_value(lines, field) is some(text) and says_value(text, lot, field)
 }
 
 spec fn says_lineage(lines: [[u8]], meant: Lineage?) -> Bool {
@@ -236,6 +249,10 @@ spec fn has_distinct_headings(lines: [[u8]]) -> Bool {
       gives(line, field) and every i in 0..at { not gives(lines[i], field) }
     }
   }
+}
+
+spec fn points_into(lines: [Text], problem: BadLayout) -> Bool {
+  if problem is :unknown_heading(at) | :repeated(at, _) { at < lines.size } else { true }
 }
 
 spec fn gives(line: [u8], field: Field) -> Bool {

@@ -81,7 +81,18 @@ fn parents_first(lots: Map<Text, Lot>) -> List<Text> {
 
   var edges = List<(Int, Int)>()
   for child in 0..lots.size {
-    for parent in lots.value_at(child).parents() {
+    invariant every done in 0..child {
+      are_linked(lots, edges, done, lots.value_at(done).parents())
+    }
+
+    parents = lots.value_at(child).parents()
+    for i, parent in parents {
+      invariant every done in 0..child {
+        are_linked(lots, edges, done, lots.value_at(done).parents())
+      }
+
+      invariant are_linked(lots, edges, child, parents[..i])
+
       if lots.position(number_key(parent)) is some(at) { edges.push((child, at)) }
     }
   }
@@ -100,6 +111,19 @@ spec fn has_parents_first(lots: Map<Text, Lot>, order: [Text]) -> Bool {
   (every key, _ in lots { order.has(key) }) and every at, key in order {
     lots.get(key) is some(lot) and every parent in lot.parents() {
       not lots.has(number_key(parent)) or order[..at].has(number_key(parent))
+    }
+  }
+}
+
+spec fn are_linked(
+  lots: Map<Text, Lot>,
+  edges: [(Int, Int)],
+  child: Int,
+  parents: [Number],
+) -> Bool {
+  every parent in parents {
+    if lots.position(number_key(parent)) is some(at) {
+      any edge in edges { edge.0 == child and edge.1 == at }
     }
   }
 }
