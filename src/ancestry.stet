@@ -1,10 +1,11 @@
 // Traces a lot back through the register.
 import io
 import system { Stdout }
-import ./descent { Judge }
+import ./descent { Judge, is_line_of_descent }
 import ./lineage { Number, number_key, write_parents }
+import ./lot { Lot }
 import ./printout { flush_output }
-import ./record { write_pollen }
+import ./record { pollen_text, write_pollen }
 import ./register { Register, number_of }
 
 // Prints a line for the lot and for each ancestor, and returns whether all are in the register.
@@ -71,6 +72,16 @@ fn parents_of(register: Register, number: Str) -> [Number] {
 }
 
 fn line_for(judge: Judge, number: Number) -> Text {
+  // The pollen is spelled just as in the lot's record, and the verdict is the one that `read`
+  // gives.
+  claim if judge.register.find(number) is some(lot) {
+    result.ends_with(
+      "; pollen: " + pollen_text(lot.pollen) + "; purity: " + verdict(judge, lot) + "\n"
+    )
+  } else {
+    result == number + ": not in the register\n"
+  }
+
   lot = judge.register.find(number) else return "{number}: not in the register\n"
   parents = write_parents(lot.parents(), :in_record)
   purity = if judge.upholds(number) {
@@ -81,11 +92,29 @@ fn line_for(judge: Judge, number: Number) -> Text {
     "not claimed"
   }
 
-  "{number_of(lot)}: {lot.variety} {lot.crop}, {lot.year}; parents: {parents}; "
-    + "pollen: {write_pollen(lot.pollen)}; purity: {purity}\n"
+  prove purity == verdict(judge, lot)
+  "{number_of(lot)}: {lot.variety} {lot.crop}, {lot.year}; parents: {parents}"
+    + "; pollen: {write_pollen(lot.pollen)}; purity: {purity}\n"
 }
 
 // ## For the proofs
+
+spec fn verdict(judge: Judge, lot: Lot) -> [u8] {
+  if not lot.is_claimed_pure { return "not claimed" }
+  if judge.accepts(lot) { "upheld" } else { "refused" }
+}
+
+// However far back a line of descent goes, the trace has the lot at its end.
+pub proof fn misses_no_ancestor(register: Register, start: Number, lot: Lot, line: [Number]) {
+  require register.find(start) == lot, is_line_of_descent(register, lot, line)
+  decreases line.size
+
+  claim if lots_met(register, start) returns met { is_among(met, line[line.size - 1]) }
+
+  if line.size > 1 {
+    misses_no_ancestor(register, start, lot, line[..line.size - 1])
+  }
+}
 
 // The list has every parent of its first `count` lots.
 spec fn has_parents_of(register: Register, met: [Number], count: Int) -> Bool {

@@ -123,7 +123,6 @@ fn convert_record(judge: Judge, lines: [Text], first_line: Int) -> Text {
   }
 
   convert.to_label(judge, lines) catch e {
-    prove every lot: Lot { not (record.says(lines, lot) and judge.accepts(lot)) }
     (at, message) = match e {
       Refusal(refused) => (0, messages.refusal(refused))
       BadLayout(problem) => (position_of(problem), messages.bad_layout(lines, problem))
@@ -215,8 +214,6 @@ pub spec fn is_converted(form: Form, lines: [[u8]], text: [u8]) -> Bool {
 
 // These lines are text, and give a well-formed lot that makes no unsupported claim.
 pub spec fn is_convertible(form: Form, judge: Judge, lines: [[u8]]) -> Bool {
-  opaque
-
   (every line in lines { is_utf8(line) })
     and any lot: Lot { says(form, lines, lot) and judge.accepts(lot) }
 }

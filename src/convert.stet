@@ -65,6 +65,13 @@ pub fn to_label(judge: Judge, lines: [Text]) -> Text {
 }
 
 fn check_claim(judge: Judge, lot: Lot) {
+  claim succeeds == judge.accepts(lot)
+  claim if fails Refusal(refused) {
+    refused.lot == lot
+      and refused.shortfalls == purity.shortfalls(judge.rules, lot)
+      and refused.flaws == judge.flaws(lot)
+  }
+
   shortfalls = purity.shortfalls(judge.rules, lot)
   flaws = judge.flaws(lot)
   if not (shortfalls.is_empty() and flaws.is_empty()) { fail Refusal { lot, shortfalls, flaws } }

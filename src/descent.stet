@@ -3,7 +3,7 @@ import ./isolation { Table }
 import ./lineage { Number, number_key }
 import ./lot { Lot, Name, Year, match_key }
 import ./purity
-import ./register { Register }
+import ./register { Register, holds_lines, same_lots }
 
 // One thing that's wrong with a lot's descent.
 pub type Flaw = pooled_unknown | parent(Number, Lack)
@@ -121,6 +121,8 @@ fn names_match(a: Str, b: Str) -> Bool { a == b or match_key(a) == match_key(b) 
 
 // The lot makes no claim, or one that stands.
 pub spec fn Judge.accepts(self, lot: Lot) -> Bool {
+  opaque
+
   not lot.is_claimed_pure or stands(@rules, @register, @upheld, lot)
 }
 
@@ -170,5 +172,111 @@ spec fn has_lack(
     :later(year) => year == parent.year and year > lot.year
     :unclaimed => not parent.is_claimed_pure
     :refused => parent.is_claimed_pure and not upheld.has(number_key(number))
+  }
+}
+
+// ## What must never happen
+
+// Follow any line of descent back from a lot that's called pure, as far as you like. The lot at its
+// end is in the register, is of the same kind, and has a record that supports its own claim.
+pub proof fn descends_from_pure(judge: Judge, lot: Lot, line: [Number]) {
+  require lot.is_claimed_pure, judge.accepts(lot), is_line_of_descent(judge.register, lot, line)
+
+  // These only rule out a name that's too long for any memory.
+  require match_key(lot.crop) returns _, match_key(lot.variety) returns _
+  require every _, other in judge.register.lots {
+    match_key(other.crop) returns _ and match_key(other.variety) returns _
+  }
+
+  decreases line.size
+
+  claim is_pure_forebear(judge, lot, line[line.size - 1])
+
+  last = line[line.size - 1]
+  if line.size == 1 {
+    has_pure_parent(judge, lot, last)
+  } else {
+    descends_from_pure(judge, lot, line[..line.size - 1])
+    prove is_pure_forebear(judge, lot, line[line.size - 2])
+    if judge.register.find(line[line.size - 2]) is some(child) {
+      prove child.parents().has(last)
+      has_pure_parent(judge, child, last)
+      if judge.register.find(last) is some(ancestor) {
+        prove ancestor.year <= child.year <= lot.year
+        prove match_key(ancestor.crop) == match_key(child.crop)
+        prove match_key(child.crop) == match_key(lot.crop)
+        prove match_key(ancestor.variety) == match_key(child.variety)
+        prove match_key(child.variety) == match_key(lot.variety)
+      }
+    }
+  }
+}
+
+proof fn has_pure_parent(judge: Judge, lot: Lot, number: Number) {
+  require lot.is_claimed_pure, judge.accepts(lot), lot.parents().has(number)
+
+  claim is_pure_forebear(judge, lot, number)
+
+  prove is_good_parent(judge.register, judge.upheld, lot, number)
+
+  parent = judge.register.lots[number_key(number)]
+  prove stands(judge.rules, judge.register, judge.upheld, parent)
+  prove judge.accepts(parent)
+}
+
+spec fn is_pure_forebear(judge: Judge, lot: Lot, number: Number) -> Bool {
+  judge.register.find(number) is some(ancestor)
+    and ancestor.is_claimed_pure
+    and judge.accepts(ancestor)
+    and purity.is_honest(judge.rules, ancestor)
+    and match_key(ancestor.crop) == match_key(lot.crop)
+    and match_key(ancestor.variety) == match_key(lot.variety)
+    and ancestor.year <= lot.year
+}
+
+// A parent of the lot, then a parent of that one, and so on. The last needn't be in the register.
+pub spec fn is_line_of_descent(register: Register, lot: Lot, line: [Number]) -> Bool {
+  line.size > 0 and lot.parents().has(line[0]) and every at in 1..line.size {
+    register.find(line[at - 1]) is some(child) and child.parents().has(line[at])
+  }
+}
+
+// Two registers that were read from the same lines, in any order, agree about every claim and every
+// flaw. `Register.read` claims `holds_lines` of each register that it returns.
+pub proof fn ignores_order(a: Judge, b: Judge, lines: [[u8]], reordered: [[u8]], lot: Lot) {
+  require identical(a.rules, b.rules), is_permutation(lines, reordered)
+  require holds_lines(a.register.lots, lines), holds_lines(b.register.lots, reordered)
+
+  claim a.accepts(lot) == b.accepts(lot)
+  claim every flaw: Flaw {
+    has_flaw(a.register, a.upheld, lot, flaw) == has_flaw(b.register, b.upheld, lot, flaw)
+  }
+
+  same_lots(a.register, b.register, lines, reordered)
+  agree_on_first(a, b, a.register.order.size)
+  prove every key, _ in a.register.lots { a.upheld.has(key) == b.upheld.has(key) }
+}
+
+proof fn agree_on_first(a: Judge, b: Judge, count: Int) {
+  require identical(a.rules, b.rules), 0 <= count <= a.register.order.size
+  require every key: Text { a.register.lots.get(key) == b.register.lots.get(key) }
+  decreases count
+
+  claim every key in a.register.order[..count] { a.upheld.has(key) == b.upheld.has(key) }
+
+  if count > 0 {
+    agree_on_first(a, b, count - 1)
+    key = a.register.order[count - 1]
+    lot = a.register.lots[key]
+    prove every number in lot.parents() {
+      is_good_parent(a.register, a.upheld, lot, number)
+        == is_good_parent(b.register, b.upheld, lot, number)
+    }
+
+    prove is_well_bred(a.register, a.upheld, lot) == is_well_bred(b.register, b.upheld, lot)
+    prove b.register.lots.get(key) == lot
+    prove a.upheld.has(key) == stands(a.rules, a.register, a.upheld, lot)
+    prove b.upheld.has(key) == stands(b.rules, b.register, b.upheld, lot)
+    prove a.upheld.has(key) == b.upheld.has(key)
   }
 }

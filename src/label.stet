@@ -6,7 +6,7 @@
 // Every other field has to be there, and every source has a mark. So if a label is cut short or
 // loses a "?", it becomes malformed, and not more certain.
 import ./distance { Distance, compact_text, spells, spells_itself }
-import ./lineage { Lineage, listing, lists, lists_itself, write_parents }
+import ./lineage { Lineage, listing, lists, lists_itself, lists_just_one, write_parents }
 import ./lot { BadField, Field, Lot, Source }
 import ./separated {
   is_in_a_part, is_not_trimmed_off, is_item, is_line, joins_into_item, offset_after, parts_around,
@@ -178,6 +178,36 @@ spec fn says_source(text: [u8], source: Source) -> Bool {
 
 spec fn says_distance(text: [u8], distance: Distance?) -> Bool {
   if distance is some(recorded) { spells(text, recorded) } else { text == "-" }
+}
+
+// A label isn't blank, and says just one lot.
+pub proof fn says_one_lot(label: [u8], a: Lot, b: Lot) {
+  require says(label, a), says(label, b)
+
+  claim identical(a, b) and not label.trim().is_empty()
+
+  fields = label.parts('|')
+  at = pollen_position(a)
+  prove at == pollen_position(b)
+  if a.lineage is some(first) and b.lineage is some(second) {
+    lists_just_one(fields[4].trim(), first.parents, second.parents, :on_label)
+  }
+
+  says_one_pollen(fields[at].trim(), a.pollen, b.pollen)
+  prove a.lineage == b.lineage
+  prove a.distance == b.distance
+  prove label.has('|')
+
+  is_not_trimmed_off(label, '|')
+}
+
+proof fn says_one_pollen(text: [u8], a: [Source], b: [Source]) {
+  require says_pollen(text, a), says_pollen(text, b)
+
+  claim a == b
+
+  prove a.size == b.size
+  prove every i in 0..a.size { a[i] == b[i] }
 }
 
 // Pollen that was written with a "?" anywhere in it never comes out as all known.

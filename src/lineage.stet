@@ -23,6 +23,11 @@ fn is_number(text: Str) -> Bool {
 pub fn number_key(number: Str) -> Text { number.lower_ascii() }
 
 fn has_no_repeat(number: Str, parents: [Number]) -> Bool {
+  claim result == every at, parent in parents {
+    number_key(parent) != number_key(number)
+      and every earlier in parents[..at] { number_key(earlier) != number_key(parent) }
+  }
+
   keys = Set.of(parents.map(parent => number_key(parent)))
   keys.size == parents.size and not keys.has(number_key(number))
 }
@@ -86,4 +91,10 @@ pub proof fn lists_itself(lineage: Lineage, notation: Notation) {
     joins_into_item(lineage.parents, "," + notation.after_comma, '|')
     joins_into_item(lineage.parents, "," + notation.after_comma, '\n')
   }
+}
+
+pub proof fn lists_just_one(text: [u8], a: [Number], b: [Number], notation: Notation) {
+  require lists(text, a, notation), lists(text, b, notation)
+
+  claim a == b
 }

@@ -221,6 +221,8 @@ fn read_purity(text: Str) -> Bool {
 // Each line gives a field of its own, and each of the lot's fields has a line that says what it
 // holds.
 pub spec fn says(lines: [[u8]], lot: Lot) -> Bool {
+  opaque
+
   has_distinct_headings(lines)
     and says_field(lines, lot, :crop)
     and says_field(lines, lot, :variety)
@@ -366,7 +368,7 @@ spec fn value_text(lot: Lot, field: Field) -> [u8] {
   }
 }
 
-spec fn pollen_text(pollen: [Source]) -> [u8] {
+pub spec fn pollen_text(pollen: [Source]) -> [u8] {
   if pollen.is_empty() { "none recorded" } else { pollen.map(source_text).join(", ") }
 }
 

@@ -140,3 +140,30 @@ pub spec fn holds_lines(lots: Map<Text, Lot>, lines: [[u8]]) -> Bool {
 spec fn is_held(lots: Map<Text, Lot>, lot: Lot) -> Bool {
   if lot.lineage is some(own) { lots.get(number_key(own.number)) == lot } else { true }
 }
+
+// The order of a register's lines doesn't change which lot has which number.
+pub proof fn same_lots(a: Register, b: Register, lines: [[u8]], reordered: [[u8]]) {
+  require holds_lines(a.lots, lines), holds_lines(b.lots, reordered)
+  require is_permutation(lines, reordered)
+
+  claim every key: Text { a.lots.get(key) == b.lots.get(key) }
+
+  prove every key, lot in a.lots { b.lots.get(key) == lot } by { is_also_held(b, reordered, lot) }
+  prove every key, lot in b.lots { a.lots.get(key) == lot } by { is_also_held(a, lines, lot) }
+}
+
+proof fn is_also_held(register: Register, lines: [[u8]], lot: Lot) {
+  require holds_lines(register.lots, lines), any line in lines { label.says(line, lot) }
+
+  claim is_held(register.lots, lot)
+
+  prove every line in lines {
+    every other: Lot {
+      if label.says(line, lot) and label.says(line, other) {
+        not is_blank(line) and identical(lot, other)
+      }
+    }
+  } by {
+    label.says_one_lot(line, lot, other)
+  }
+}
