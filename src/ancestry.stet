@@ -39,6 +39,8 @@ fn lots_met(register: Register, start: Number) -> List<Number> {
   var met: List<Number> = [start], keys = Set.of([number_key(start)]), done = 0
   while done < met.size {
     invariant 0 <= done <= met.size and met.size > 0 and met[0] == start and are_keys_of(keys, met)
+
+    // The lots before `done` have had their parents added, and the rest are waiting their turn.
     invariant has_parents_of(register, met, done)
     invariant are_distinct(met) and are_ancestors(register, met)
 
@@ -58,11 +60,7 @@ fn meet(parents: [Number], edit met: List<Number>, edit keys: Set<Text>) {
   claim adds_from(parents, old met, met)
   claim every parent in parents { is_among(met, parent) }
 
-  for at, parent in parents {
-    invariant are_keys_of(keys, met) and are_distinct(met)
-    invariant adds_from(parents, old met, met)
-    invariant every earlier in parents[..at] { keys.has(number_key(earlier)) }
-
+  for parent in parents {
     if keys.add(number_key(parent)) { met.push(parent) }
   }
 }
@@ -92,7 +90,6 @@ fn line_for(judge: Judge, number: Number) -> Text {
     "not claimed"
   }
 
-  prove purity == verdict(judge, lot)
   "{number_of(lot)}: {lot.variety} {lot.crop}, {lot.year}; parents: {parents}"
     + "; pollen: {write_pollen(lot.pollen)}; purity: {purity}\n"
 }

@@ -197,17 +197,8 @@ pub proof fn descends_from_pure(judge: Judge, lot: Lot, line: [Number]) {
     has_pure_parent(judge, lot, last)
   } else {
     descends_from_pure(judge, lot, line[..line.size - 1])
-    prove is_pure_forebear(judge, lot, line[line.size - 2])
     if judge.register.find(line[line.size - 2]) is some(child) {
-      prove child.parents().has(last)
       has_pure_parent(judge, child, last)
-      if judge.register.find(last) is some(ancestor) {
-        prove ancestor.year <= child.year <= lot.year
-        prove match_key(ancestor.crop) == match_key(child.crop)
-        prove match_key(child.crop) == match_key(lot.crop)
-        prove match_key(ancestor.variety) == match_key(child.variety)
-        prove match_key(child.variety) == match_key(lot.variety)
-      }
     }
   }
 }

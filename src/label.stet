@@ -188,17 +188,11 @@ pub proof fn says_one_lot(label: [u8], a: Lot, b: Lot) {
 
   fields = label.parts('|')
   at = pollen_position(a)
-  prove at == pollen_position(b)
   if a.lineage is some(first) and b.lineage is some(second) {
     lists_just_one(fields[4].trim(), first.parents, second.parents, :on_label)
   }
 
   says_one_pollen(fields[at].trim(), a.pollen, b.pollen)
-  prove a.lineage == b.lineage
-  prove a.distance == b.distance
-  prove label.has('|')
-
-  is_not_trimmed_off(label, '|')
 }
 
 proof fn says_one_pollen(text: [u8], a: [Source], b: [Source]) {

@@ -15,6 +15,8 @@ pub data Lot {
 }
 
 pub fn Lot.parents(self) -> [Number] {
+  claim if @lineage is some(own) { result == own.parents } else { result.is_empty() }
+
   if @lineage is some(own) { own.parents } else { [] }
 }
 

@@ -98,7 +98,18 @@ fn parents_first(lots: Map<Text, Lot>) -> List<Text> {
   }
 
   descent = Graph.from_edges(lots.size, edges) else panic("a register has under 2^30 links")
-  descent.reverse_toposort().map(at => copy lots.key_at(at))
+  sorted = descent.reverse_toposort()
+
+  // Each parent has an edge to it, so it's sorted before its child.
+  prove every i, child in sorted {
+    every parent in lots.value_at(child).parents() {
+      if lots.position(number_key(parent)) is some(at) {
+        any earlier in 0..i { sorted[earlier] == at }
+      }
+    }
+  }
+
+  sorted.map(at => copy lots.key_at(at))
 }
 
 // ## For the proofs
