@@ -1,16 +1,18 @@
 # seedlabel
 
 Turns seed packet labels into readable records, and back. Doubts about pollen stay as they were
-recorded, and a purity claim that the growing record doesn't support is refused.
+recorded, and a purity claim that the growing record or the parent lots don't support is refused.
 
     stet build -o tmp/seedlabel
 
     tmp/seedlabel read --table TABLE [FILE]     # labels, one to a line, into records
     tmp/seedlabel write --table TABLE [FILE]    # records, with blank lines between, into labels
+    tmp/seedlabel trace --table TABLE --register FILE NUMBER    # a lot and its ancestors
 
-With no FILE, it reads standard input. A lot that's malformed or refused is reported on standard
-error and left out, and the rest are converted. It exits with 0 if every lot was converted, 1 if any
-wasn't, and 2 for a bad table, file or command line.
+With no FILE, `read` and `write` take standard input, and both look up parent lots in an optional
+`--register FILE`. A lot that's malformed or refused is reported on standard error and left out, and
+the rest are converted. They exit with 0 if every lot was converted, 1 if any wasn't, and 2 for a bad
+table, register, file or command line.
 
     $ echo 'squash|Delicata|2026|+Delicata,?Acorn,??|distance|200m|-' |
         tmp/seedlabel read --table examples/isolation.csv
@@ -26,18 +28,24 @@ Give that record to `write`, and the label comes back.
 
 ## Labels and records
 
-A label has seven fields with `|` between them, and a record has a line for each. All are required.
+A label has seven or nine fields with `|` between them, and a record has a line for each. A lot has
+both a number and parents, or neither. All the rest are required.
 
 | Field | On a label | In a record |
 |-|-|-|
 | Crop | `squash` | `Crop: squash` |
 | Variety | `Delicata` | `Variety: Delicata` |
 | Harvest year | `2026` | `Harvest year: 2026` |
+| Lot number | `27-1` | `Lot: 27-1` |
+| Parent lots, with commas between | `26-1,26-2` or `-` | `Parents: 26-1, 26-2` or `none recorded` |
 | Pollen sources, with commas between | `+Acorn`, `?Acorn` or `??` | `Pollen: known Acorn`, `possible Acorn` or `unknown` |
 | … or if none was recorded | `-` | `Pollen: none recorded` |
 | Isolation method, in your own words | `bag`, `distance`, `none` | `Isolation: bag` |
 | Distance, in whole meters or feet | `800m`, `50ft` or `-` | `Distance: 800 m`, `50 ft` or `not recorded` |
 | Purity | `pure` or `-` | `Purity: claimed` or `not claimed` |
+
+A number is ASCII letters, digits and `-`, and doesn't begin with `-`. Numbers match whatever their
+capitals. A lot can't name itself as a parent, or one parent twice.
 
 A name can't be blank, or contain `|` or control characters. A source's name can't contain `,`, `;`,
 `?`, `+`, another keyboard's form of those such as `？`, `known` or `possible` either, so that a lost
@@ -79,14 +87,40 @@ seen.
       - "distance" needs at least 800 m, but the lot had 200 m
       - "Acorn" is a possible pollen source, and another variety
 
+## The register
+
+The register is a file of the library's labels, one to a line, in any order. Parents are looked up
+there alone, never among the lots being converted, and without `--register` it's empty. Blank lines
+and labels without a number are passed over. A malformed label, two lots with one number, or a lot
+that's its own ancestor spoils it, and then nothing is printed.
+
+A purity claim also needs each parent to be in the register, to have the same crop and variety, to
+have been harvested in the same year or earlier, and to make a claim that stands by these same rules.
+A lot whose variety matches "unknown" can't be pure with two or more parents. A claim needs no
+recorded parents, and a lot with no claim converts whatever its parents are.
+
+    $ echo 'squash|Delicata|2028|28-1|27-1|-|hand pollination|-|pure' |
+        tmp/seedlabel read --table examples/isolation.csv --register examples/register.txt
+    stdin:1: purity claim refused for squash "Delicata", 2028
+      - parent 27-1 claims purity, but that claim is refused
+
+`trace` shows why. It prints a lot, then its parents, then theirs, each just once. It exits with 1 if
+any of them is missing, and otherwise with 0.
+
+    $ tmp/seedlabel trace --table examples/isolation.csv --register examples/register.txt 27-1
+    27-1: Delicata squash, 2027; parents: 26-1, 26-2; pollen: none recorded; purity: refused
+    26-1: Delicata squash, 2026; parents: none recorded; pollen: possible Acorn, unknown; purity: not claimed
+    26-2: not in the register
+
 ## What's proved, and what's tested
 
-Proved, for every input and every table:
+Proved, for every input, table and register:
 - **Reading.** A label or a record is accepted exactly when it follows the notation, whatever spaces
   are around its fields and sources, and however a record's lines are ordered or its headings
   capitalized. It's read as just what it says: one source for each that's written, as certain as
-  it's marked and in the same order, and a purity claim only if it makes one. A label's pollen that
-  has a plain `?` anywhere in it is never read as all known.
+  it's marked and in the same order, its number and parents as they're written, and a purity claim
+  only if it makes one. A label's pollen that has a plain `?` anywhere in it is never read as all
+  known.
 - **A lost comma.** Two sources on a label never pass for one. Nor do two in a record, if there's
   still a space between them.
 - **A lost `?`.** A good label that loses any one `?` from its pollen is malformed.
@@ -96,30 +130,46 @@ Proved, for every input and every table:
   crop and method twice. A lot's isolation is enough exactly when one of that file's rows says so.
   Feet and meters are compared exactly.
 - **Purity.** In both directions, a well-formed lot is refused exactly when it claims purity without
-  the support described above.
+  the support described above, from the table, its own pollen and its parents.
+- **Descent.** Every lot that a pure lot descends from, however far back, is in the register and is
+  itself pure, of the same crop and variety, and harvested no later.
+- **The register.** One that's accepted has no malformed label and no lot that's its own ancestor.
+  It holds every numbered lot of its lines, and no other. Two that are accepted, and have the same
+  lines in any order, agree about every claim and about what each parent lacks.
+- **A trace.** It prints a line for the lot, then one for each ancestor, just once, and nothing
+  else. A line ends with the pollen as the lot's record spells it and the verdict that converting
+  the lot would get, or else says that it's not in the register. The exit code is 0 only if none is
+  missing and no output was lost.
 - **"Unknown".** No known or possible source has a name that matches "unknown". So a lot whose
   variety is "Unknown" is never pure if it lists any source.
 - **Reasons.** Each reason for a refusal is true. They include the lack of isolation, if there is
-  one, and every source that stands against the claim. The refusal's text has a line for each.
-- **A whole run.** Only a bad table, or a failure to read or write, stops a run early. Otherwise
-  each lot is either printed or complained of, once and in order. A complaint names one of that
-  lot's own lines. What's printed splits back into the same lots, and nothing else. The exit code is
-  0 exactly when every lot was converted and no output was lost.
+  one, every source that stands against the claim, and everything that each parent lacks. The
+  refusal's text has a line for each.
+- **A whole conversion.** Only a rejected table or register, or a failure to read or write, stops it
+  early. Otherwise each lot is either printed or complained of, once and in order. A complaint names
+  one of that lot's own lines. What's printed splits back into the same lots, and nothing else. The
+  exit code is 0 exactly when every lot was converted and no output was lost.
 
 The proofs start at the lines that Stet's library reads, and at the cells that its CSV reader finds.
 They end at the bytes for standard output, and at the complaint that's handed over for standard
 error. They don't rule out a panic, or running out of memory.
 
 Only tested:
-- Which characters a name may have, which spellings count as the same name, and which heading goes
-  with which field. The proofs take the program's own word for those. So it's only tested that spaces
-  and invisible characters never decide a claim, or disguise "unknown".
+- Which characters a name or a number may have, which spellings count as the same one, how a list of
+  parents is spaced or says "none", and which heading goes with which field. The proofs take the
+  program's own word for those. So it's only tested that spaces and invisible characters never decide
+  a claim, or disguise "unknown".
+- That a good register is always accepted, and that the same label twice spoils one.
+- The order of a trace's ancestors, what its lines say before the pollen, and the order of a
+  refusal's lines about parents. So it's only tested that reordering a register leaves a trace as it
+  was.
+- Speed, with 100,000 lots in one line of descent, and pooled in every generation.
 - A record that loses both a comma and the space after it. That goes unnoticed if it happens to
   spell "Unknown" or "Impossible", or a name that begins with "unknown".
 - That a run stops soon after its output is lost.
 - The command line, opening the right files, line endings, a file's byte-order mark, and the
   difference between exit codes 1 and 2.
 - The wording of messages, that a complaint carries the right message to standard error, and which
-  field or line of a malformed lot or table is pointed at.
+  field or line of a malformed lot, table or register is pointed at.
 
 Checked on every call: a label is converted from exactly one line, and a record from at least one.
