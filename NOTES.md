@@ -1,7 +1,9 @@
 # Notes
 
 ## Open questions about the spec
-None.
+- Should `--short` also shorten a source that matches the variety but is spelled another way, such
+  as "cherokee purple" for "Cherokee Purple"? It doesn't, since `=` would come back in the variety's
+  spelling, against rules 1 and 2.
 
 ## Rules that must always hold
 1. A pollen source that I recorded as known, possible or unknown stays exactly that, however often
@@ -23,6 +25,8 @@ None.
 12. A trace shows every ancestor exactly once, with its pollen exactly as uncertain as it was
     recorded.
 13. Reordering a good register's lines never changes an answer.
+14. `--short` never changes which lots are converted, or what I'm told about those that aren't.
+15. A label written with `--short` is never longer than the one written without it.
 
 ## Other rules that a user would notice
 - To match crops, methods, varieties and sources, in lots and in the table, Unicode's
@@ -48,6 +52,15 @@ None.
 - Nor can a source's name contain another keyboard's `?`, `,`, `;` or `+`. That covers their
   full-width and other Unicode forms, `¿`, `、`, the emoji, and the Arabic, Armenian, Ethiopic and
   Greek marks. Such a lot is malformed: only the plain marks separate sources or record a doubt.
+- The ditto mark `=` is held to the same rules as the name that it stands for. So it's malformed if
+  the variety matches "unknown" (rule 9), or is one that no source may be called, such as "Sugar+"
+  or "Red, possible Blue", which a record couldn't hold as one source (rule 1).
+- A record has no ditto mark. A source that it calls just `=` is malformed, with or without
+  `--short`, since its label would name the lot's own variety instead. The exception is a lot whose
+  variety is itself just `=`, where both mean the same.
+- Only a plain `=`, as typed, is the ditto mark. `＝` is an ordinary name, and so is a `=` with an
+  invisible character or a no-break space beside it.
+- A lot doesn't remember which of its sources were ditto marks. `write` alone decides, by `--short`.
 - A distance keeps its unit and its value, but not leading zeros. One that equals the table's
   minimum is enough.
 - The method `none` has no special meaning. A table may list it, as for a crop that pollinates
