@@ -4,7 +4,7 @@ import ./descent { Judge }
 import ./label { WrongFieldCount }
 import ./lot { BadField, Lot, NamedUnknown }
 import ./messages
-import ./record { BadLayout }
+import ./record { BadLayout, NamedDitto }
 
 pub type Form = labels | records
 
@@ -133,6 +133,10 @@ fn convert_record(judge: Judge, lines: [Text], first_line: Int) -> Text {
       NamedUnknown(_) => {
         found = record.find_line(lines, :pollen) else panic("a source has a line")
         (found, messages.named_unknown_in_record(lines[found]))
+      }
+      NamedDitto(_) => {
+        found = record.find_line(lines, :pollen) else panic("a source has a line")
+        (found, messages.named_ditto(lines[found]))
       }
     }
 

@@ -12,7 +12,7 @@ pub data Lot {
   method: Name,
   distance: Distance?,
   is_claimed_pure: Bool,
-}
+} where not has_false_ditto(pollen, variety)
 
 pub fn Lot.parents(self) -> [Number] {
   claim if @lineage is some(own) { result == own.parents } else { result.is_empty() }
@@ -21,6 +21,15 @@ pub fn Lot.parents(self) -> [Number] {
 }
 
 pub type Source = known(SourceName) | possible(SourceName) | unknown
+
+// On a label, this stands in a source's name for the lot's own variety.
+pub const ditto = "="
+
+// Whether a source has a name that a label would take for the lot's variety, though it isn't.
+pub fn has_false_ditto(pollen: [Source], variety: Str) -> Bool {
+  variety != ditto
+    and pollen.any(source => source is :known(name) | :possible(name) and name == ditto)
+}
 
 pub type Year = Int where 1000 <= it <= 9999
 

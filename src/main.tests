@@ -733,6 +733,21 @@ test "nothing is traced if two lots in the register have one number" with scenar
   })
 }
 
+// ## The ditto mark
+
+test "a record's source can't be named =" with scenarios {
+  stderr = """
+    stdin:4: malformed record: a source can't be named "=", which on a label means the lot's own variety (write the name in full)
+      Pollen: known Delicata, possible =, unknown
+
+    """
+
+  with_tool(() => {
+    expect run_command("write -t t.csv", input: records.replace("Acorn", "="))
+      == CommandResult { exit_code: 1, stdout: "{labels.lines()[1]}\n", stderr }
+  })
+}
+
 // ## Whole runs against a model
 
 type Kind = doubtful | pure | unsupported | lost_comma | padded_year

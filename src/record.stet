@@ -23,6 +23,9 @@ import ./separated {
 // `at` is a line's position in the record, from 0.
 pub type BadLayout = unknown_heading(at: Size) | repeated(at: Size, field: Field) | missing(Field)
 
+// A source is called "=", which its label would turn into the lot's own variety.
+pub data NamedDitto {}
+
 pub fn write(lot: Lot) -> List<Text> {
   claim is_record_of(result, lot) and result == record_lines(lot)
 
@@ -67,12 +70,19 @@ pub fn read(lines: [Text]) -> Lot {
 
   check_headings(lines)
 
+  crop = lot.read_name(value_of(lines, :crop), :crop)
+  variety = lot.read_name(value_of(lines, :variety), :variety)
+  year = lot.read_year(value_of(lines, :year))
+  lineage = read_lineage(lines)
+  pollen = read_pollen(value_of(lines, :pollen))
+  if lot.has_false_ditto(pollen, variety) { fail NamedDitto {} }
+
   Lot {
-    crop: lot.read_name(value_of(lines, :crop), :crop),
-    variety: lot.read_name(value_of(lines, :variety), :variety),
-    year: lot.read_year(value_of(lines, :year)),
-    lineage: read_lineage(lines),
-    pollen: read_pollen(value_of(lines, :pollen)),
+    crop,
+    variety,
+    year,
+    lineage,
+    pollen,
     method: lot.read_name(value_of(lines, :method), :method),
     distance: read_distance(value_of(lines, :distance)),
     is_claimed_pure: read_purity(value_of(lines, :purity)),

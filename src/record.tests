@@ -99,6 +99,14 @@ test "a source has to say how certain it is" {
   expect read(with_line(3, "Pollen: {pollen}")) fails BadField { field: :pollen }
 }
 
+test "a source may be called = only if the variety is too" {
+  var lines = with_line(3, "Pollen: unknown, {each("known", "possible")} =")
+  expect read(lines) fails NamedDitto {}
+
+  lines[1] = "Variety: ="
+  expect write(read(lines)) == lines
+}
+
 test "a record that loses a comma is malformed" {
   first = each("known Delicata", "possible Delicata", "unknown")
   second = each("known Acorn", "possible Acorn", "unknown")
