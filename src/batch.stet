@@ -1,7 +1,7 @@
 // Splits the input into entries of one lot each, so that a bad one doesn't hold up the rest.
 import ./convert { Refusal }
 import ./descent { Judge }
-import ./label { WrongFieldCount }
+import ./label { BadDitto, WrongFieldCount }
 import ./lot { BadField, Lot, NamedUnknown }
 import ./messages
 import ./record { BadLayout, NamedDitto }
@@ -102,6 +102,7 @@ fn convert_label(judge: Judge, text: Str, line: Int) -> Text {
       WrongFieldCount(count) => messages.wrong_field_count(text, count.found)
       BadField(bad) => messages.bad_label_field(text, bad.field)
       NamedUnknown(_) => messages.named_unknown_on_label(text)
+      BadDitto(_) => messages.bad_ditto(text)
     }
 
     fail Complaint { line, message }

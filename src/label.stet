@@ -4,16 +4,20 @@
 //     squash|Delicata|2027|27-1|26-1,26-2|-|hand pollination|-|pure
 //
 // Every other field has to be there, and every source has a mark. So if a label is cut short or
-// loses a "?", it becomes malformed, and not more certain.
+// loses a "?", it becomes malformed, and not more certain. A source's name may be the ditto mark,
+// as in "+=", which stands for the lot's own variety.
 import ./distance { Distance, compact_text, spells, spells_itself }
 import ./lineage { Lineage, listing, lists, lists_itself, lists_just_one, write_parents }
-import ./lot { BadField, Field, Lot, Source }
+import ./lot { BadField, Field, Lot, Name, Source, SourceName, ditto }
 import ./separated {
   is_in_a_part, is_not_trimmed_off, is_item, is_line, joins_into_item, offset_after, parts_around,
   splits_back, survives_trim, trim_keeps_parts,
 }
 
 pub data WrongFieldCount { found: Size }
+
+// A ditto mark stands for a variety that no source may be called, so a record couldn't hold it.
+pub data BadDitto {}
 
 pub fn write(lot: Lot) -> Text {
   claim result == label_text(lot)
@@ -46,17 +50,19 @@ pub fn read(label: Str) -> Lot {
   fields = label.split('|').list()
   if fields.size is not 7 | 9 { fail WrongFieldCount { found: fields.size } }
   pollen_at = fields.size - 4
+  crop = lot.read_name(fields[0].trim(), :crop)
+  variety = lot.read_name(fields[1].trim(), :variety)
 
   Lot {
-    crop: lot.read_name(fields[0].trim(), :crop),
-    variety: lot.read_name(fields[1].trim(), :variety),
+    crop,
+    variety,
     year: lot.read_year(fields[2].trim()),
     lineage: if fields.size == 9 {
       Lineage.read(fields[3].trim(), fields[4].trim(), :on_label)
     } else {
       none
     },
-    pollen: read_pollen(fields[pollen_at].trim()),
+    pollen: read_pollen(fields[pollen_at].trim(), variety),
     method: lot.read_name(fields[pollen_at + 1].trim(), :method),
     distance: read_distance(fields[pollen_at + 2].trim()),
     is_claimed_pure: read_purity(fields[pollen_at + 3].trim()),
@@ -69,20 +75,22 @@ fn write_pollen(pollen: [Source]) -> Text {
   if pollen.is_empty() { "-" } else { pollen.map(write_source).join(",") }
 }
 
-fn read_pollen(text: Str) -> List<Source> {
+fn read_pollen(text: Str, variety: Name) -> List<Source> {
   claim every pollen: List<Source> {
-    if text == pollen_text(pollen) { succeeds and result == pollen }
+    if text == pollen_text(pollen) and not lot.has_false_ditto(pollen, variety) {
+      succeeds and result == pollen
+    }
   }
 
-  claim if succeeds { says_pollen(text, result) }
+  claim if succeeds { says_pollen(text, result, variety) }
   claim every pollen: List<Source> {
-    if says_pollen(text, pollen) { succeeds and result == pollen }
+    if says_pollen(text, pollen, variety) { succeeds and result == pollen }
   }
 
   prove every pollen: List<Source> { has_its_sources(pollen) } by { splits_into_sources(pollen) }
 
   if text == "-" { return [] }
-  text.split(',').list().map(item => read_source(item.trim()))
+  text.split(',').list().map(item => read_source(item.trim(), variety))
 }
 
 fn write_source(source: Source) -> Text {
@@ -95,20 +103,27 @@ fn write_source(source: Source) -> Text {
   }
 }
 
-fn read_source(text: Str) -> Source {
+fn read_source(text: Str, variety: Name) -> Source {
   claim every source: Source {
-    if text == source_text(source) { succeeds and result == source }
+    if text == source_text(source) and not lot.is_false_ditto(source, variety) {
+      succeeds and result == source
+    }
   }
 
-  claim if succeeds { says_source(text, result) }
+  claim if succeeds { says_source(text, result, variety) }
   claim every source: Source {
-    if says_source(text, source) { succeeds and result == source }
+    if says_source(text, source, variety) { succeeds and result == source }
   }
 
   if text == "??" { return :unknown }
-  if text.strip_prefix("+") is some(name) { return :known(lot.read_source_name(name.trim())) }
-  if text.strip_prefix("?") is some(name) { return :possible(lot.read_source_name(name.trim())) }
+  if text.strip_prefix("+") is some(name) { return :known(read_name(name.trim(), variety)) }
+  if text.strip_prefix("?") is some(name) { return :possible(read_name(name.trim(), variety)) }
   fail BadField { field: :pollen }
+}
+
+fn read_name(text: Str, variety: Name) -> SourceName {
+  if text != ditto { return lot.read_source_name(text) }
+  lot.read_source_name(variety) catch BadField(_) { fail BadDitto {} }
 }
 
 fn write_distance(distance: Distance?) -> Text {
@@ -150,7 +165,7 @@ pub spec fn says(label: [u8], lot: Lot) -> Bool {
     and (if lot.lineage is some(own) {
       fields[3].trim() == own.number and lists(fields[4].trim(), own.parents, :on_label)
     })
-    and says_pollen(fields[at].trim(), lot.pollen)
+    and says_pollen(fields[at].trim(), lot.pollen, lot.variety)
     and fields[at + 1].trim() == lot.method
     and says_distance(fields[at + 2].trim(), lot.distance)
     and fields[at + 3].trim() == purity_text(lot)
@@ -162,18 +177,23 @@ spec fn pollen_position(lot: Lot) -> Int {
 }
 
 // There's one source for each item between commas, in the same order.
-spec fn says_pollen(text: [u8], pollen: [Source]) -> Bool {
+spec fn says_pollen(text: [u8], pollen: [Source], variety: Name) -> Bool {
   if pollen.is_empty() { return text == "-" }
   items = text.parts(',')
-  items.size == pollen.size and every i, source in pollen { says_source(items[i].trim(), source) }
+  items.size == pollen.size
+    and every i, source in pollen { says_source(items[i].trim(), source, variety) }
 }
 
-spec fn says_source(text: [u8], source: Source) -> Bool {
+spec fn says_source(text: [u8], source: Source, variety: Name) -> Bool {
   match source {
-    :known(name) => text.starts_with("+") and text[1..].trim() == name
-    :possible(name) => text.starts_with("?") and text[1..].trim() == name
+    :known(name) => text.starts_with("+") and says_name(text[1..].trim(), name, variety)
+    :possible(name) => text.starts_with("?") and says_name(text[1..].trim(), name, variety)
     :unknown => text == "??"
   }
+}
+
+spec fn says_name(text: [u8], name: SourceName, variety: Name) -> Bool {
+  if text == "=" { name == variety } else { text == name }
 }
 
 spec fn says_distance(text: [u8], distance: Distance?) -> Bool {
@@ -192,11 +212,11 @@ pub proof fn says_one_lot(label: [u8], a: Lot, b: Lot) {
     lists_just_one(fields[4].trim(), first.parents, second.parents, :on_label)
   }
 
-  says_one_pollen(fields[at].trim(), a.pollen, b.pollen)
+  says_one_pollen(fields[at].trim(), a.pollen, b.pollen, a.variety)
 }
 
-proof fn says_one_pollen(text: [u8], a: [Source], b: [Source]) {
-  require says_pollen(text, a), says_pollen(text, b)
+proof fn says_one_pollen(text: [u8], a: [Source], b: [Source], variety: Name) {
+  require says_pollen(text, a, variety), says_pollen(text, b, variety)
 
   claim a == b
 
@@ -205,8 +225,8 @@ proof fn says_one_pollen(text: [u8], a: [Source], b: [Source]) {
 }
 
 // Pollen that was written with a "?" anywhere in it never comes out as all known.
-pub proof fn keeps_a_doubt(text: [u8], pollen: List<Source>) {
-  require says_pollen(text, pollen), text.has('?')
+pub proof fn keeps_a_doubt(text: [u8], pollen: List<Source>, variety: Name) {
+  require says_pollen(text, pollen, variety), text.has('?')
 
   claim any source in pollen { source is not :known(_) }
 
@@ -230,17 +250,17 @@ pub proof fn shows_a_lost_doubt(before: [u8], after: [u8], lot: Lot, other: Lot)
   parts_around(before, "?", after, '|')
   parts_around(before, "", after, '|')
   start = before.parts('|')[pollen_position(lot)]
-  pollen_needs_its_doubt(start, after.parts('|')[0], lot.pollen, other.pollen)
+  pollen_needs_its_doubt(start, after.parts('|')[0], lot, other)
 }
 
-proof fn pollen_needs_its_doubt(before: [u8], after: [u8], pollen: [Source], other: [Source]) {
-  require says_pollen((before + "?" + after).trim(), pollen)
+proof fn pollen_needs_its_doubt(before: [u8], after: [u8], lot: Lot, other: Lot) {
+  require says_pollen((before + "?" + after).trim(), lot.pollen, lot.variety)
 
-  claim not says_pollen((before + after).trim(), other)
+  claim not says_pollen((before + after).trim(), other.pollen, other.variety)
 
   whole = before + "?" + after
   worn = before + after
-  prove pollen.size > 0
+  prove lot.pollen.size > 0
   trim_keeps_parts(whole, ',')
   trim_keeps_parts(worn, ',')
   parts_around(before, "?", after, ',')
@@ -249,18 +269,20 @@ proof fn pollen_needs_its_doubt(before: [u8], after: [u8], pollen: [Source], oth
   at = before.parts(',').size - 1
   start = before.parts(',')[at]
   end = after.parts(',')[0]
-  source_needs_its_doubt(start, end, pollen[at])
+  source_needs_its_doubt(start, end, lot.pollen[at], lot.variety)
   prove worn.trim().parts(',')[at].trim() == (start + end).trim()
   prove if worn.trim() == "-" { worn.trim().parts(',') == ["-"] }
 }
 
-proof fn source_needs_its_doubt(before: [u8], after: [u8], source: Source) {
-  require says_source((before + "?" + after).trim(), source)
+proof fn source_needs_its_doubt(before: [u8], after: [u8], source: Source, variety: Name) {
+  require says_source((before + "?" + after).trim(), source, variety)
 
   spec worn = (before + after).trim()
-  claim worn != "-" and every other: Source { not says_source(worn, other) }
+  claim worn != "-" and every other: Source {
+    every any_variety: Name { not says_source(worn, other, any_variety) }
+  }
 
-  // What's left is a possible source's bare name, which has no mark, or half of "??".
+  // What's left is a possible source's bare name or ditto mark, or half of "??".
   whole = (before + "?" + after).trim()
   at = offset_after(before, "")
   prove at < whole.size and whole[at] == '?'
@@ -269,17 +291,25 @@ proof fn source_needs_its_doubt(before: [u8], after: [u8], source: Source) {
     :known(_) => { prove false }  // It has no "?" to lose.
     :possible(name) => {
       prove at == 0
-      prove worn == name
+      prove worn == name or worn == "="
     }
     :unknown => { prove worn == "?" }
   }
 }
 
 // Two sources that have lost the comma between them never pass for one.
-pub proof fn never_merges(first: [u8], gap: [u8], second: [u8], a: Source, b: Source, one: Source) {
-  require says_source(first, a), says_source(second, b)
+pub proof fn never_merges(
+  first: [u8],
+  gap: [u8],
+  second: [u8],
+  a: Source,
+  b: Source,
+  one: Source,
+  variety: Name,
+) {
+  require says_source(first, a, variety), says_source(second, b, variety)
 
-  claim not says_source(first + gap + second, one)
+  claim not says_source(first + gap + second, one, variety)
 
   prove (first + gap + second)[1..] == first[1..] + gap + second
   prove first[1..].trim() != "" by { cases a }
@@ -365,8 +395,8 @@ pub proof fn says_itself(lot: Lot) {
 
   splits_into_fields(lot)
   splits_into_sources(lot.pollen)
-  prove every source in lot.pollen { says_source(source_text(source), source) }
-  prove says_pollen(pollen_text(lot.pollen), lot.pollen)
+  prove every source in lot.pollen { says_source(source_text(source), source, lot.variety) }
+  prove says_pollen(pollen_text(lot.pollen), lot.pollen, lot.variety)
   if lot.lineage is some(own) { lists_itself(own, :on_label) }
   if lot.distance is some(recorded) { spells_itself(recorded) }
   prove says_distance(distance_text(lot.distance), lot.distance)

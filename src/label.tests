@@ -51,7 +51,7 @@ test "a label that's cut short is malformed" {
 }
 
 test "a label that loses one mark of doubt is malformed" {
-  label = each(doubtful, numbered)
+  label = each(doubtful, numbered, "squash|Delicata|2026|?=,+=, ? = |bag|-|-")
   for at, byte in label.bytes {
     if byte != '?' { continue }
     expect read(label[..at] + label[at + 1..]) fails BadField { field: :pollen }
@@ -61,7 +61,7 @@ test "a label that loses one mark of doubt is malformed" {
 test "no good pollen of up to five signs is still good once it loses a ?" {
   var texts: List<Text> = [""]
   for _ in 0..5 {
-    texts = texts.flat_map(text => "?+-, A".char_list().map(sign => "{text}{sign}"))
+    texts = texts.flat_map(text => "?+-, A=".char_list().map(sign => "{text}{sign}"))
     for pollen in texts {
       _ = read("squash|Delicata|2026|{pollen}|bag|-|-") catch _ { continue }
       for at, byte in pollen.bytes {
@@ -74,8 +74,8 @@ test "no good pollen of up to five signs is still good once it loses a ?" {
 }
 
 test "a label that loses a comma is malformed" {
-  first = each("+Delicata", "?Delicata", "??")
-  second = each("+Acorn", "?Acorn", "??")
+  first = each("+Delicata", "?Delicata", "??", "+=", "?=")
+  second = each("+Acorn", "?Acorn", "??", "+=", "?=")
   expect read("squash|Delicata|2026|{first}{each("", " ")}{second}|bag|-|-") fails BadField {
     field: :pollen,
   }
@@ -103,4 +103,43 @@ test "a number and parents come after the year, and are written back as typed" {
   first = "squash|Delicata|2026|26-1|-|-|bag|-|pure"
   expect read(first).lineage == Lineage { number: "26-1", parents: [] }
   expect write(read(first)) == first
+}
+
+// ## The ditto mark
+
+test "a ditto mark is the variety as the label spells it" {
+  expect read("tomato| green  ZEBRA |2026|+=,?Roma, ?\t= ,+=|bag|-|-").pollen == [
+    :known("green  ZEBRA"),
+    :possible("Roma"),
+    :possible("green  ZEBRA"),
+    :known("green  ZEBRA"),
+  ]
+}
+
+test "a ditto mark needs its + or ?" {
+  pollen = each("=", "+A,=", "=+", "=?", "??=", "+?=", "+=?")
+  expect read("squash|Delicata|2026|{pollen}|bag|-|-") fails BadField { field: :pollen }
+}
+
+test "a longer name, or one that only looks like the mark, is an ordinary name" {
+  name = each("=A", "F2=B", "==", "= =", "＝", "=\u{200b}", "\u{a0}=")
+  label = "squash|Delicata|2026|+{name},?{name}|bag|-|-"
+  expect write(read(label)) == label
+}
+
+test "the mark means nothing special in other fields" {
+  label = each("=|Delicata|2026|-|=|-|-", "squash|=|2026|+=,?=|bag|-|-")
+  expect write(read(label)) == label
+  expect read("squash|Delicata|2026|7|=|-|bag|-|-") fails BadField { field: :parents }
+}
+
+test "a ditto mark can't give a source a name that's ruled out" {
+  rest = "2026|{each("+=", "??,?=")}|bag|-|-"
+  for variety in ["Unknown", "UN\u{200b}known"] {
+    expect read("squash|{variety}|{rest}") fails lot.NamedUnknown {}
+  }
+
+  for variety in ["Acorn?", "Acorn？", "Sugar+", "Red, possible Blue", "A;B", "well-known", "-"] {
+    expect read("squash|{variety}|{rest}") fails BadDitto {}
+  }
 }

@@ -17,6 +17,7 @@ import ./register { Register }
 // Turns seed packet labels into readable records, and back. A label looks like this:
 //   squash|Delicata|2026|+Known,?Possible,??|distance|800m|-
 // Its fields are crop, variety, year, pollen, isolation, distance, and "pure" or "-".
+// A source may have = for its name, as in += or ?=, which means the lot's own variety.
 // After the year it may have the lot's number, and its parents' or "-", as in 2027|27-1|26-1,26-2.
 type Command =
   | read(file: cli.File?, Options)  // turn labels into records, from FILE or standard input

@@ -735,6 +735,119 @@ test "nothing is traced if two lots in the register have one number" with scenar
 
 // ## The ditto mark
 
+const tomato_rows = "tomato,bag,any\ntomato,distance,50 ft\n"
+
+test "a record spells out a label's ditto marks" with scenarios {
+  input = """
+    tomato|Cherokee Purple|2026|+=,?Brandywine,??|bag|-|-
+    tomato|Green Zebra|2026| ? = , +=|distance|50ft|pure
+
+    """
+
+  stdout = """
+    Crop: tomato
+    Variety: Cherokee Purple
+    Harvest year: 2026
+    Pollen: known Cherokee Purple, possible Brandywine, unknown
+    Isolation: bag
+    Distance: not recorded
+    Purity: not claimed
+
+    Crop: tomato
+    Variety: Green Zebra
+    Harvest year: 2026
+    Pollen: possible Green Zebra, known Green Zebra
+    Isolation: distance
+    Distance: 50 ft
+    Purity: claimed
+
+    """
+
+  with_tool(() => {
+    expect run_with_rows("read", tomato_rows, input) == CommandResult { stdout }
+  })
+}
+
+test "= is a ditto mark only as the whole of a source's name" with scenarios {
+  input = """
+    tomato|Cherokee Purple|2026|=|bag|-|-
+    tomato|Cherokee Purple|2026|+=A,?F2=B|=|-|-
+
+    """
+
+  stdout = """
+    Crop: tomato
+    Variety: Cherokee Purple
+    Harvest year: 2026
+    Pollen: known =A, possible F2=B
+    Isolation: =
+    Distance: not recorded
+    Purity: not claimed
+
+    """
+
+  with_tool(() => {
+    run = run_with_rows("read", tomato_rows, input)
+    expect (run.exit_code, run.stdout) == (1, stdout)
+    expect run.stderr.starts_with("stdin:1: malformed label: Pollen should")
+  })
+}
+
+test "a ditto mark doesn't excuse another variety" with scenarios {
+  stderr = """
+    stdin:1: purity claim refused for tomato "Cherokee Purple", 2026
+      - "Brandywine" is a possible pollen source, and another variety
+
+    """
+
+  with_tool(() => {
+    input = "tomato|Cherokee Purple|2026|+=,?Brandywine|bag|-|pure\n"
+    expect run_with_rows("read", tomato_rows, input) == CommandResult { exit_code: 1, stderr }
+  })
+}
+
+const tomato_register = """
+  tomato|Cherokee Purple|2025|25-1|-|+=|bag|-|pure
+  tomato|Cherokee Purple|2025|25-2|-|?=,?Brandywine|none|-|-
+  tomato|Cherokee Purple|2026|26-1|25-1,25-2|+=|bag|-|pure
+
+  """
+
+test "a trace spells out the register's ditto marks" with scenarios {
+  stdout = """
+    26-1: Cherokee Purple tomato, 2026; parents: 25-1, 25-2; pollen: known Cherokee Purple; purity: refused
+    25-1: Cherokee Purple tomato, 2025; parents: none recorded; pollen: known Cherokee Purple; purity: upheld
+    25-2: Cherokee Purple tomato, 2025; parents: none recorded; pollen: possible Cherokee Purple, possible Brandywine; purity: not claimed
+
+    """
+
+  with_tool(() => {
+    write_file("lots.txt", tomato_register)
+    expect run_with_rows("trace 26-1 --register lots.txt", tomato_rows, "")
+      == CommandResult { stdout }
+  })
+}
+
+test "a ditto mark for a name that's ruled out is pointed out, in a register too" with scenarios {
+  (variety, reason) = each(
+    ("Unknown", how_to_say_unknown),
+    (
+      "Romano?",
+      "= stands for the lot's variety, which can't be a source's name "
+        + `(a name can't contain , ; ? + | "known" or "possible", or be just "-")`,
+    ),
+  )
+
+  label = "tomato|{variety}|2026|+=|bag|-|pure"
+  message = "1: malformed label: {reason}\n  {label}\n{" ".repeat(22)}^^\n"
+  with_tool(() => {
+    expect run_with_rows("read", tomato_rows, label)
+      == CommandResult { exit_code: 1, stderr: "stdin:{message}" }
+    expect run_with_register("trace 7", label)
+      == CommandResult { exit_code: 2, stderr: "lots.txt:{message}" }
+  })
+}
+
 test "a record's source can't be named =" with scenarios {
   stderr = """
     stdin:4: malformed record: a source can't be named "=", which on a label means the lot's own variety (write the name in full)

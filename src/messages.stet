@@ -128,6 +128,11 @@ pub fn named_unknown_in_record(line: Str) -> Text {
   "malformed record: {named_unknown}\n{quoted(line)}"
 }
 
+pub fn bad_ditto(label: Str) -> Text {
+  "malformed label: = stands for the lot's variety, which can't be a source's name "
+    + "{source_names}\n{underlined(label, :pollen)}"
+}
+
 pub fn named_ditto(line: Str) -> Text {
   `malformed record: a source can't be named "=", which on a label means the lot's own variety `
     + "(write the name in full)\n{quoted(line)}"

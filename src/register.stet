@@ -1,7 +1,7 @@
 // The library's labels, which is where a lot's parents are looked up.
 import graph { Graph }
 import ./batch { Complaint, is_blank }
-import ./label { WrongFieldCount }
+import ./label { BadDitto, WrongFieldCount }
 import ./lineage { Number, number_key }
 import ./lot { BadField, Lot, NamedUnknown }
 import ./messages
@@ -69,6 +69,7 @@ fn read_label(bytes: [u8], line: Int) -> Lot {
       WrongFieldCount(count) => messages.wrong_field_count(text, count.found)
       BadField(bad) => messages.bad_label_field(text, bad.field)
       NamedUnknown(_) => messages.named_unknown_on_label(text)
+      BadDitto(_) => messages.bad_ditto(text)
     }
 
     fail Complaint { line, message }
