@@ -1,7 +1,7 @@
 // Splits the input into entries of one lot each, so that a bad one doesn't hold up the rest.
 import ./convert { Refusal }
 import ./descent { Judge }
-import ./label { BadDitto, WrongFieldCount }
+import ./label { BadDitto, Style, WrongFieldCount }
 import ./lot { BadField, Lot, NamedUnknown }
 import ./messages
 import ./record { BadLayout, NamedDitto }
@@ -60,12 +60,12 @@ fn entry_ending_at(last_line: Int, take lines: List<List<u8>>) -> Entry? {
   if lines.is_empty() { none } else { Entry { first_line: last_line - lines.size + 1, lines } }
 }
 
-// Returns the entry in the other form, with no newline at the end.
-pub fn Entry.converted(self, form: Form, judge: Judge) -> Text {
+// Returns the entry in the other form, with no newline at the end. The style is for a label.
+pub fn Entry.converted(self, form: Form, judge: Judge, style: Style = :full) -> Text {
   require @lines.size > 0 and (form == :records or @lines.size == 1)
 
   claim if succeeds {
-    is_convertible(form, judge, @lines) and is_converted(form, @lines, result)
+    is_convertible(form, judge, @lines) and is_converted(form, style, @lines, result)
   }
 
   claim if fails Complaint(complaint) {
@@ -83,13 +83,13 @@ pub fn Entry.converted(self, form: Form, judge: Judge) -> Text {
 
   match form {
     :labels => convert_label(judge, lines[0], @first_line)
-    :records => convert_record(judge, lines, @first_line)
+    :records => convert_record(judge, lines, @first_line, style)
   }
 }
 
 fn convert_label(judge: Judge, text: Str, line: Int) -> Text {
   claim if succeeds {
-    is_convertible(:labels, judge, [text]) and is_converted(:labels, [text], result)
+    is_convertible(:labels, judge, [text]) and is_converted(:labels, :full, [text], result)
   }
 
   claim if fails Complaint(complaint) {
@@ -111,11 +111,11 @@ fn convert_label(judge: Judge, text: Str, line: Int) -> Text {
   lines.join("\n")
 }
 
-fn convert_record(judge: Judge, lines: [Text], first_line: Int) -> Text {
+fn convert_record(judge: Judge, lines: [Text], first_line: Int, style: Style) -> Text {
   proved require lines.size > 0
 
   claim if succeeds {
-    is_convertible(:records, judge, lines) and is_converted(:records, lines, result)
+    is_convertible(:records, judge, lines) and is_converted(:records, style, lines, result)
   }
 
   claim if fails Complaint(complaint) {
@@ -123,7 +123,7 @@ fn convert_record(judge: Judge, lines: [Text], first_line: Int) -> Text {
       and first_line <= complaint.line < first_line + lines.size
   }
 
-  convert.to_label(judge, lines) catch e {
+  convert.to_label(judge, lines, style) catch e {
     (at, message) = match e {
       Refusal(refused) => (0, messages.refusal(refused))
       BadLayout(problem) => (position_of(problem), messages.bad_layout(lines, problem))
@@ -211,9 +211,9 @@ pub spec fn excerpts(found: Entry?) -> [Excerpt] {
 // ## What becomes of an entry, for the proofs
 
 // The text is the program's spelling, in the other form, of the lot that these lines give.
-pub spec fn is_converted(form: Form, lines: [[u8]], text: [u8]) -> Bool {
+pub spec fn is_converted(form: Form, style: Style, lines: [[u8]], text: [u8]) -> Bool {
   any lot: Lot {
-    says(form, lines, lot) and text == lines_of(other(form), lot).join("\n")
+    says(form, lines, lot) and text == lines_of(other(form), style, lot).join("\n")
   }
 }
 
@@ -230,9 +230,9 @@ pub spec fn says(form: Form, lines: [[u8]], lot: Lot) -> Bool {
   }
 }
 
-pub spec fn lines_of(form: Form, lot: Lot) -> [[u8]] {
+pub spec fn lines_of(form: Form, style: Style, lot: Lot) -> [[u8]] {
   match form {
-    :labels => [label.label_text(lot)]
+    :labels => [label.label_text(lot, style)]
     :records => record.record_lines(lot)
   }
 }

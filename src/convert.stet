@@ -1,7 +1,7 @@
 // The two conversions. Each one refuses a purity claim that the lot's record or its parents
 // don't support.
 import ./descent { Flaw, Judge }
-import ./label
+import ./label { Style }
 import ./lot { Lot }
 import ./purity { Shortfall }
 import ./record
@@ -36,7 +36,7 @@ pub fn to_record(judge: Judge, text: Str) -> List<Text> {
   record.write(lot)
 }
 
-pub fn to_label(judge: Judge, lines: [Text]) -> Text {
+pub fn to_label(judge: Judge, lines: [Text], style: Style = :full) -> Text {
   // The label holds the same lot as the record, and never an unsupported claim.
   claim if succeeds { label.read(result) == record.read(lines) }
   claim if succeeds { judge.accepts(label.read(result)) }
@@ -44,7 +44,7 @@ pub fn to_label(judge: Judge, lines: [Text]) -> Text {
     record.read(lines) returns lot
       and record.says(lines, lot)
       and judge.accepts(lot)
-      and result == label.label_text(lot)
+      and result == label.label_text(lot, style)
   }
 
   // A well-formed record is refused only for its claim, and with all of the reasons.
@@ -61,7 +61,7 @@ pub fn to_label(judge: Judge, lines: [Text]) -> Text {
 
   lot = record.read(lines)
   check_claim(judge, lot)
-  label.write(lot)
+  label.write(lot, style)
 }
 
 fn check_claim(judge: Judge, lot: Lot) {
@@ -77,10 +77,10 @@ fn check_claim(judge: Judge, lot: Lot) {
   if not (shortfalls.is_empty() and flaws.is_empty()) { fail Refusal { lot, shortfalls, flaws } }
 }
 
-// A lot that's been written once comes back as the very same label, so any number of further
-// conversions changes nothing.
-pub proof fn there_and_back(judge: Judge, lot: Lot) {
+// A lot that's been written once comes back as the very same label, in the style that's asked for,
+// so any number of further conversions changes nothing.
+pub proof fn there_and_back(judge: Judge, lot: Lot, first: Style, again: Style) {
   require judge.accepts(lot)
 
-  claim to_label(judge, to_record(judge, label.write(lot))) == label.write(lot)
+  claim to_label(judge, to_record(judge, label.write(lot, first)), again) == label.write(lot, again)
 }

@@ -19,10 +19,13 @@ pub data WrongFieldCount { found: Size }
 // A ditto mark stands for a variety that no source may be called, so a record couldn't hold it.
 pub data BadDitto {}
 
-pub fn write(lot: Lot) -> Text {
-  claim result == label_text(lot)
+// Whether a source that's the lot's own variety is written by name, or as a ditto mark.
+pub type Style = full | short
 
-  pollen = write_pollen(lot.pollen)
+pub fn write(lot: Lot, style: Style = :full) -> Text {
+  claim result == label_text(lot, style)
+
+  pollen = write_pollen(lot, style)
   distance = write_distance(lot.distance)
   purity = if lot.is_claimed_pure { "pure" } else { "-" }
   numbers: Text = if lot.lineage is some(own) {
@@ -36,7 +39,9 @@ pub fn write(lot: Lot) -> Text {
 
 pub fn read(label: Str) -> Lot {
   claim every written: Lot {
-    if label == label_text(written) { succeeds and result == written }
+    every style: Style {
+      if label == label_text(written, style) { succeeds and result == written }
+    }
   }
 
   // However it's spaced, a label is read as just what it says, or else it's malformed.
@@ -45,7 +50,11 @@ pub fn read(label: Str) -> Lot {
     if says(label, meant) { succeeds and result == meant }
   }
 
-  prove every written: Lot { says(label_text(written), written) } by { says_itself(written) }
+  prove every written: Lot {
+    every style: Style { says(label_text(written, style), written) }
+  } by {
+    says_itself(written, style)
+  }
 
   fields = label.split('|').list()
   if fields.size is not 7 | 9 { fail WrongFieldCount { found: fields.size } }
@@ -69,47 +78,34 @@ pub fn read(label: Str) -> Lot {
   }
 }
 
-fn write_pollen(pollen: [Source]) -> Text {
-  claim result == pollen_text(pollen)
+fn write_pollen(lot: Lot, style: Style) -> Text {
+  claim result == pollen_text(lot, style)
 
-  if pollen.is_empty() { "-" } else { pollen.map(write_source).join(",") }
+  if lot.pollen.is_empty() { return "-" }
+  lot.pollen.map(source => write_source(source, lot.variety, style)).join(",")
 }
 
 fn read_pollen(text: Str, variety: Name) -> List<Source> {
-  claim every pollen: List<Source> {
-    if text == pollen_text(pollen) and not lot.has_false_ditto(pollen, variety) {
-      succeeds and result == pollen
-    }
-  }
-
   claim if succeeds { says_pollen(text, result, variety) }
   claim every pollen: List<Source> {
     if says_pollen(text, pollen, variety) { succeeds and result == pollen }
   }
 
-  prove every pollen: List<Source> { has_its_sources(pollen) } by { splits_into_sources(pollen) }
-
   if text == "-" { return [] }
   text.split(',').list().map(item => read_source(item.trim(), variety))
 }
 
-fn write_source(source: Source) -> Text {
-  claim result == source_text(source)
+fn write_source(source: Source, variety: Name, style: Style) -> Text {
+  claim result == source_text(source, variety, style)
 
   match source {
-    :known(name) => "+{name}"
-    :possible(name) => "?{name}"
+    :known(name) => "+{write_name(name, variety, style)}"
+    :possible(name) => "?{write_name(name, variety, style)}"
     :unknown => "??"
   }
 }
 
 fn read_source(text: Str, variety: Name) -> Source {
-  claim every source: Source {
-    if text == source_text(source) and not lot.is_false_ditto(source, variety) {
-      succeeds and result == source
-    }
-  }
-
   claim if succeeds { says_source(text, result, variety) }
   claim every source: Source {
     if says_source(text, source, variety) { succeeds and result == source }
@@ -119,6 +115,11 @@ fn read_source(text: Str, variety: Name) -> Source {
   if text.strip_prefix("+") is some(name) { return :known(read_name(name.trim(), variety)) }
   if text.strip_prefix("?") is some(name) { return :possible(read_name(name.trim(), variety)) }
   fail BadField { field: :pollen }
+}
+
+// A name that only matches the variety stays in full, or it would come back in another spelling.
+fn write_name(name: Str, variety: Str, style: Style) -> Str {
+  if style == :short and name == variety { ditto } else { name }
 }
 
 fn read_name(text: Str, variety: Name) -> SourceName {
@@ -320,26 +321,32 @@ pub proof fn never_merges(
 // ## The program's own spelling, for the proofs
 
 // Reading a label gives back the lot that it was written from, with every source as it was.
-pub proof fn reads_back(lot: Lot) { claim read(write(lot)) == lot }
+pub proof fn reads_back(lot: Lot, style: Style) { claim read(write(lot, style)) == lot }
 
-pub spec fn label_text(lot: Lot) -> [u8] { field_texts(lot).join("|") }
+pub spec fn label_text(lot: Lot, style: Style) -> [u8] { field_texts(lot, style).join("|") }
 
-spec fn field_texts(lot: Lot) -> [[u8]] {
+spec fn field_texts(lot: Lot, style: Style) -> [[u8]] {
   [lot.crop.bytes, lot.variety.bytes, decimal(lot.year)]
     + lineage_texts(lot)
-    + [pollen_text(lot.pollen), lot.method.bytes, distance_text(lot.distance), purity_text(lot)]
+    + [pollen_text(lot, style), lot.method.bytes, distance_text(lot.distance), purity_text(lot)]
 }
 
 spec fn lineage_texts(lot: Lot) -> [[u8]] {
   if lot.lineage is some(own) { [own.number.bytes, listing(own.parents, :on_label)] } else { [] }
 }
 
-spec fn pollen_text(pollen: [Source]) -> [u8] {
-  if pollen.is_empty() { "-" } else { pollen.map(source_text).join(",") }
+spec fn pollen_text(lot: Lot, style: Style) -> [u8] {
+  if lot.pollen.is_empty() { "-" } else { source_texts(lot, style).join(",") }
 }
 
-spec fn source_text(source: Source) -> [u8] {
+spec fn source_texts(lot: Lot, style: Style) -> [[u8]] {
+  lot.pollen.map(source => source_text(source, lot.variety, style))
+}
+
+spec fn source_text(source: Source, variety: Name, style: Style) -> [u8] {
   match source {
+    :known(name) if style == :short and name == variety => "+="
+    :possible(name) if style == :short and name == variety => "?="
     :known(name) => "+" + name
     :possible(name) => "?" + name
     :unknown => "??"
@@ -354,62 +361,63 @@ spec fn purity_text(lot: Lot) -> [u8] {
   if lot.is_claimed_pure { "pure" } else { "-" }
 }
 
-spec fn has_its_fields(lot: Lot) -> Bool {
-  fields = label_text(lot).parts('|')
-  fields.size == field_texts(lot).size
-    and every i, text in field_texts(lot) { fields[i].trim() == text }
+spec fn has_its_fields(lot: Lot, style: Style) -> Bool {
+  fields = label_text(lot, style).parts('|')
+  fields.size == field_texts(lot, style).size
+    and every i, text in field_texts(lot, style) { fields[i].trim() == text }
 }
 
-proof fn splits_into_fields(lot: Lot) {
-  claim has_its_fields(lot)
+proof fn splits_into_fields(lot: Lot, style: Style) {
+  claim has_its_fields(lot, style)
 
-  splits_into_sources(lot.pollen)
+  splits_into_sources(lot, style)
   if lot.lineage is some(own) { lists_itself(own, :on_label) }
-  splits_back(field_texts(lot), '|', "")
+  splits_back(field_texts(lot, style), '|', "")
 }
 
-spec fn has_its_sources(pollen: [Source]) -> Bool {
-  text = pollen_text(pollen)
+spec fn has_its_sources(lot: Lot, style: Style) -> Bool {
+  text = pollen_text(lot, style)
   items = text.parts(',')
-  pollen.is_empty()
+  lot.pollen.is_empty()
     or (text != "-"
-      and items.size == pollen.size
-      and every i, source in pollen { items[i].trim() == source_text(source) })
+      and items.size == lot.pollen.size
+      and every i, item in source_texts(lot, style) { items[i].trim() == item })
 }
 
-proof fn splits_into_sources(pollen: [Source]) {
-  claim has_its_sources(pollen) and is_item(pollen_text(pollen), '|')
+proof fn splits_into_sources(lot: Lot, style: Style) {
+  claim has_its_sources(lot, style) and is_item(pollen_text(lot, style), '|')
 
-  if pollen.size > 0 {
-    prove every source in pollen {
-      is_item(source_text(source), ',') and is_item(source_text(source), '|')
-    }
+  if lot.pollen.size > 0 {
+    prove every item in source_texts(lot, style) { is_item(item, ',') and is_item(item, '|') }
 
-    splits_back(pollen.map(source_text), ',', "")
-    joins_into_item(pollen.map(source_text), ",", '|')
+    splits_back(source_texts(lot, style), ',', "")
+    joins_into_item(source_texts(lot, style), ",", '|')
   }
 }
 
-pub proof fn says_itself(lot: Lot) {
-  claim says(label_text(lot), lot)
+pub proof fn says_itself(lot: Lot, style: Style) {
+  claim says(label_text(lot, style), lot)
 
-  splits_into_fields(lot)
-  splits_into_sources(lot.pollen)
-  prove every source in lot.pollen { says_source(source_text(source), source, lot.variety) }
-  prove says_pollen(pollen_text(lot.pollen), lot.pollen, lot.variety)
+  splits_into_fields(lot, style)
+  splits_into_sources(lot, style)
+  prove every source in lot.pollen {
+    says_source(source_text(source, lot.variety, style), source, lot.variety)
+  }
+
+  prove says_pollen(pollen_text(lot, style), lot.pollen, lot.variety)
   if lot.lineage is some(own) { lists_itself(own, :on_label) }
   if lot.distance is some(recorded) { spells_itself(recorded) }
   prove says_distance(distance_text(lot.distance), lot.distance)
 }
 
-pub proof fn is_one_line(lot: Lot) {
-  claim is_line(label_text(lot)) and label_text(lot).starts_with(lot.crop + "|")
+pub proof fn is_one_line(lot: Lot, style: Style) {
+  claim is_line(label_text(lot, style)) and label_text(lot, style).starts_with(lot.crop + "|")
 
   if lot.pollen.size > 0 {
-    prove every source in lot.pollen { is_line(source_text(source)) }
-    joins_into_item(lot.pollen.map(source_text), ",", '\n')
+    prove every item in source_texts(lot, style) { is_line(item) }
+    joins_into_item(source_texts(lot, style), ",", '\n')
   }
 
   if lot.lineage is some(own) { lists_itself(own, :on_label) }
-  joins_into_item(field_texts(lot), "|", '\n')
+  joins_into_item(field_texts(lot, style), "|", '\n')
 }

@@ -143,3 +143,38 @@ test "a ditto mark can't give a source a name that's ruled out" {
     expect read("squash|{variety}|{rest}") fails BadDitto {}
   }
 }
+
+test "a short label has the mark only where it would come back as the same spelling" {
+  label =
+    "squash|Blue Kuri|2026|?Blue Kuri,+blue kuri,??,+Blue  Kuri,+Blue Kuri,?Blue Kuri 2|bag|-|-"
+  expect write(read(label), :short)
+    == "squash|Blue Kuri|2026|?=,+blue kuri,??,+Blue  Kuri,+=,?Blue Kuri 2|bag|-|-"
+}
+
+// With so few names, a source is often the variety, or nearly so.
+const few_names: List<Text> = ["A", "a", "A\u{200b}", "A B", "A\u{a0}B", "=A", "聖護院"]
+
+test "a short label reads back, and is no longer" (
+  generated: Lot,
+  variety: u8,
+  sources: List<(Bool, u8)>,
+) {
+  name = few_names[variety % few_names.size]
+  var full: List<Text> = ["??"], short: List<Text> = ["??"]
+  for (is_known, pick) in sources {
+    mark = if is_known { "+" } else { "?" }
+    source = few_names[pick % few_names.size]
+    full.push("{mark}{source}")
+    short.push(if source == name { "{mark}=" } else { "{mark}{source}" })
+  }
+
+  label = "{generated.crop}|{name}|2026|{full.join(",")}|{generated.method}|-|-"
+  expect write(read(label), :short)
+    == "{generated.crop}|{name}|2026|{short.join(",")}|{generated.method}|-|-"
+
+  for written in [read(label), generated] {
+    expect read(write(written, :short)) == written
+    expect write(written, :short).size <= write(written).size
+    expect write(written, :short).char_count() <= write(written).char_count()
+  }
+}

@@ -25,13 +25,10 @@ pub type Source = known(SourceName) | possible(SourceName) | unknown
 // On a label, this stands in a source's name for the lot's own variety.
 pub const ditto = "="
 
+// Whether a source has a name that a label would take for the lot's variety, though it isn't.
 pub fn has_false_ditto(pollen: [Source], variety: Str) -> Bool {
-  pollen.any(source => is_false_ditto(source, variety))
-}
-
-// Whether a label would take this source's name for the lot's variety, though it isn't.
-pub fn is_false_ditto(source: Source, variety: Str) -> Bool {
-  source is :known(name) | :possible(name) and name == ditto and variety != ditto
+  variety != ditto
+    and pollen.any(source => source is :known(name) | :possible(name) and name == ditto)
 }
 
 pub type Year = Int where 1000 <= it <= 9999

@@ -1,5 +1,5 @@
 // seedlabel read --table TABLE [--register FILE] [FILE]
-// seedlabel write --table TABLE [--register FILE] [FILE]
+// seedlabel write --table TABLE [--register FILE] [--short] [FILE]
 // seedlabel trace --table TABLE --register FILE NUMBER
 import cli
 import io
@@ -9,6 +9,7 @@ import ./ancestry
 import ./batch { Complaint, Form }
 import ./descent { Judge }
 import ./isolation { Table }
+import ./label { Style }
 import ./lineage { Number }
 import ./messages
 import ./printout { Complaints }
@@ -18,15 +19,22 @@ import ./register { Register }
 //   squash|Delicata|2026|+Known,?Possible,??|distance|800m|-
 // Its fields are crop, variety, year, pollen, isolation, distance, and "pure" or "-".
 // A source may have = for its name, as in += or ?=, which means the lot's own variety.
+// "write --short" uses that ditto mark.
 // After the year it may have the lot's number, and its parents' or "-", as in 2027|27-1|26-1,26-2.
 type Command =
-  | read(file: cli.File?, Options)  // turn labels into records, from FILE or standard input
-  | write(file: cli.File?, Options)  // turn records into labels, from FILE or standard input
+  | read(file: cli.File?, ReadOptions)  // turn labels into records, from FILE or standard input
+  | write(file: cli.File?, WriteOptions)  // turn records into labels, from FILE or standard input
   | trace(number: TypedNumber, TraceOptions)  // list a lot of the register, and its ancestors
 
-data Options {
+data ReadOptions {
   rules: cli.File,      // what supports purity, as CSV with the columns crop,method,min_distance
   register: cli.File?,  // the library's labels, one to a line, where parents are looked up
+}
+
+data WriteOptions {
+  rules: cli.File,      // what supports purity, as CSV with the columns crop,method,min_distance
+  register: cli.File?,  // the library's labels, one to a line, where parents are looked up
+  short: Bool,          // write = for each source that's spelled just like the lot's own variety
 }
 
 data TraceOptions {
@@ -38,7 +46,8 @@ type TypedNumber = Text
   where Number.of(it.trim()) is not none, "should be a lot's number, such as 27-1"
 
 Command is cli.Cli
-Options is cli.Cli { rules as "-t --table TABLE", register as "--register FILE" }
+ReadOptions is cli.Cli { rules as "-t --table TABLE", register as "--register FILE" }
+WriteOptions is cli.Cli { rules as "-t --table TABLE", register as "--register FILE" }
 TraceOptions is cli.Cli { rules as "-t --table TABLE", register as "--register FILE" }
 
 const some_were_refused: u8 = 1
@@ -52,8 +61,11 @@ fn main() -> u8 {
 
   command = cli.read<Command>("seedlabel") catch e { return cli.report(e) }
   match command {
-    :read(file, options) => run(:labels, file, options.rules, options.register)
-    :write(file, options) => run(:records, file, options.rules, options.register)
+    :read(file, options) => run(:labels, :full, file, options.rules, options.register)
+    :write(file, options) => {
+      style: Style = if options.short { :short } else { :full }
+      run(:records, style, file, options.rules, options.register)
+    }
     :trace(number, options) => run_trace(number, options.rules, options.register)
   } catch e {
     io.print_error("seedlabel: {e.unquoted()}")
@@ -61,14 +73,20 @@ fn main() -> u8 {
   }
 }
 
-fn run(form: Form, file: cli.File?, table_file: cli.File, register_file: cli.File?) -> u8 {
+fn run(
+  form: Form,
+  style: Style,
+  file: cli.File?,
+  table_file: cli.File,
+  register_file: cli.File?,
+) -> u8 {
   // Lots are judged by the table and the register that were read from the user's files.
-  claim before printout.convert_all(_, judge) {
+  claim before printout.convert_all(_, judge, _, _) {
     last read_judge returned some(read) and identical(read, judge)
   }
 
   // The lots are converted, in the direction that was asked for, unless a file can't be used.
-  claim before printout.convert_all(direction, _) { direction == form }
+  claim before printout.convert_all(direction, _, _, _) { direction == form }
   claim printout.convert_all called
     or read_judge failed
     or read_judge returned none
@@ -91,7 +109,7 @@ fn run(form: Form, file: cli.File?, table_file: cli.File, register_file: cli.Fil
   input = io.reader_or_stdin(file?.path())
   var were_all_converted = false
   with Complaints = ByFileAndLine { file_name: file?.text() else "stdin" } {
-    were_all_converted = printout.convert_all(form, judge, input)
+    were_all_converted = printout.convert_all(form, judge, input, style)
   }
 
   if were_all_converted { 0 } else { some_were_refused }

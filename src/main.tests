@@ -856,8 +856,136 @@ test "a record's source can't be named =" with scenarios {
     """
 
   with_tool(() => {
-    expect run_command("write -t t.csv", input: records.replace("Acorn", "="))
+    expect run_command("write -t t.csv {each("", "--short")}", input: records.replace("Acorn", "="))
       == CommandResult { exit_code: 1, stdout: "{labels.lines()[1]}\n", stderr }
+  })
+}
+
+test "the lot's own variety is a ditto mark with --short, and in full without" with scenarios {
+  input = """
+    Crop: tomato
+    Variety: Cherokee Purple
+    Harvest year: 2026
+    Pollen: known Cherokee Purple, possible Brandywine, possible Cherokee Purple, unknown
+    Isolation: bag
+    Distance: not recorded
+    Purity: not claimed
+
+    Crop: tomato
+    Variety: Brandywine
+    Harvest year: 2026
+    Pollen: possible Brandywine
+    Isolation: distance
+    Distance: 60 ft
+    Purity: claimed
+
+    Crop: tomato
+    Variety: Cherokee Purple
+    Harvest year: 2026
+    Pollen: none recorded
+    Isolation: bag
+    Distance: not recorded
+    Purity: not claimed
+
+    """
+
+  short = """
+    tomato|Cherokee Purple|2026|+=,?Brandywine,?=,??|bag|-|-
+    tomato|Brandywine|2026|?=|distance|60ft|pure
+    tomato|Cherokee Purple|2026|-|bag|-|-
+
+    """
+
+  full = """
+    tomato|Cherokee Purple|2026|+Cherokee Purple,?Brandywine,?Cherokee Purple,??|bag|-|-
+    tomato|Brandywine|2026|?Brandywine|distance|60ft|pure
+    tomato|Cherokee Purple|2026|-|bag|-|-
+
+    """
+
+  with_tool(() => {
+    expect run_with_rows("write --short", tomato_rows, input) == CommandResult { stdout: short }
+    expect run_with_rows("write", tomato_rows, input) == CommandResult { stdout: full }
+  })
+}
+
+test "a short label is judged by its parents" with scenarios {
+  input = [("26-2", "25-1"), ("26-3", "25-2")].map(((number, parent)) => """
+    Crop: tomato
+    Variety: Cherokee Purple
+    Harvest year: 2026
+    Lot: {number}
+    Parents: {parent}
+    Pollen: known Cherokee Purple
+    Isolation: bag
+    Distance: not recorded
+    Purity: claimed
+
+    """)
+
+  with_tool(() => {
+    write_file("lots.txt", tomato_register)
+    expect run_with_rows("write --register lots.txt --short", tomato_rows, input.join("\n"))
+      == CommandResult {
+        exit_code: 1,
+        stdout: "tomato|Cherokee Purple|2026|26-2|25-1|+=|bag|-|pure\n",
+        stderr: "stdin:11: purity claim refused for tomato \"Cherokee Purple\", 2026\n"
+          + "  - parent 25-2 doesn't claim purity\n",
+      }
+  })
+}
+
+test "--short changes no complaint, and no lot that's read back" with scenarios {
+  names = ["Roma", "ROMA", "Roma?", "Unknown", "=", "=\u{200b}", "-"]
+  var lots = List<Text>()
+  for variety in names {
+    for source in names {
+      for purity in ["claimed", "not claimed"] {
+        lots.push("""
+          Crop: tomato
+          Variety: {variety}
+          Harvest year: 2026
+          Pollen: known {source}, possible {source}
+          Isolation: bag
+          Distance: not recorded
+          Purity: {purity}
+
+          """)
+      }
+    }
+  }
+
+  with_tool(() => {
+    full = run_command("write -t t.csv", input: lots.join("\n"))
+    short = run_command("write -t t.csv --short", input: lots.join("\n"))
+    expect (short.exit_code, short.stderr) == (full.exit_code, full.stderr)
+    expect short.stdout.size < full.stdout.size
+
+    again = run_command("read -t t.csv", input: short.stdout)
+    expect again == run_command("read -t t.csv", input: full.stdout)
+    expect again.exit_code == 0
+    expect again.stdout.trim().split_text("\n\n").all(lot => lots.has("{lot}\n"))
+  })
+}
+
+test "only write takes --short" with scenarios {
+  with_tool(() => {
+    command = each("read", "trace 26-1 --register labels")
+    run = run_with_rows(
+      "{command} --short",
+      tomato_rows,
+      "tomato|Cherokee Purple|2026|+=|bag|-|-\n",
+    )
+    expect (run.exit_code, run.stdout) == (2, "")
+    expect run.stderr.contains("--short")
+  })
+}
+
+test "the help shows the ditto mark and --short" with scenarios {
+  with_tool(() => {
+    help = run_command("--help").stdout
+    expect help.contains("+=") and help.contains("--short")
+    expect run_command("write --help").stdout.contains("--short")
   })
 }
 

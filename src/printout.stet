@@ -6,7 +6,7 @@ import ./batch {
   is_convertible, is_in_record, lines_of, other, says,
 }
 import ./descent { Judge }
-import ./label
+import ./label { Style }
 import ./lot { Lot, byte_order_mark }
 import ./record
 import ./separated { is_line, lines_append, lines_split_back }
@@ -16,7 +16,7 @@ pub port Complaints {
 }
 
 // Returns whether every lot was converted.
-pub fn convert_all(form: Form, judge: Judge, take input: io.Reader) -> Bool {
+pub fn convert_all(form: Form, judge: Judge, take input: io.Reader, style: Style = :full) -> Bool {
   // The lots that can be converted are printed, once each and in order, and nothing else is.
   claim if succeeds {
     io.printed() is some(output)
@@ -44,7 +44,7 @@ pub fn convert_all(form: Form, judge: Judge, take input: io.Reader) -> Bool {
       and after Stdout.write returned _ { Stdout.flush returned :done }
   }
 
-  var splitter = Splitter.new(form), printer = Printer { form, judge }
+  var splitter = Splitter.new(form), printer = Printer { form, judge, style }
   while input.read_line() is some(line) {
     invariant splitter.form == form and splitter.seen == lines_read()
     invariant printer.form == form and identical(printer.judge, judge)
@@ -71,6 +71,7 @@ pub fn flush_output() {
 type Printer {
   form: Form,
   judge: Judge,
+  style: Style,
   has_printed: Bool = false,
   has_complained: Bool = false,
   handled: ProofOnly<[Excerpt]> = proof_only([]),
@@ -91,7 +92,7 @@ fn Printer.handle(edit self, entry: Entry) {
   spec earlier = convertible(@form, @judge, @handled)
   proof sorts_one_more(@form, @judge, @handled, excerpt)
   @handled = proof_only(@handled + [excerpt])
-  text = entry.converted(@form, @judge) catch complaint {
+  text = entry.converted(@form, @judge, @style) catch complaint {
     Complaints.add(complaint)
     @has_complained = true
     @complaints = proof_only(@complaints + [complaint])
@@ -99,7 +100,7 @@ fn Printer.handle(edit self, entry: Entry) {
     return
   }
 
-  proof one_more(@form, earlier, @output, excerpt, text)
+  proof one_more(@form, @style, earlier, @output, excerpt, text)
   prove identical(convertible(@form, @judge, @handled), earlier + [excerpt])
   if @has_printed and @form == :labels { Stdout.write("\n") }  // A blank line separates records.
   Stdout.write("{text}\n")
@@ -165,26 +166,33 @@ proof fn sorts_one_more(form: Form, judge: Judge, entries: [Excerpt], entry: Exc
   )
 }
 
-proof fn one_more(form: Form, converted: [Excerpt], output: [u8], entry: Excerpt, text: [u8]) {
-  require is_printout(form, converted, output), is_converted(form, entry.lines, text)
+proof fn one_more(
+  form: Form,
+  style: Style,
+  converted: [Excerpt],
+  output: [u8],
+  entry: Excerpt,
+  text: [u8],
+) {
+  require is_printout(form, converted, output), is_converted(form, style, entry.lines, text)
 
   spec longer = output + gap(form, output) + text + "\n"
   claim is_printout(form, converted + [entry], longer)
 
   prove every lot: Lot {
-    if says(form, entry.lines, lot) and text == lines_of(other(form), lot).join("\n") {
+    if says(form, entry.lines, lot) and text == lines_of(other(form), style, lot).join("\n") {
       is_printout(form, converted + [entry], longer)
     }
   } by {
-    adds_its_entry(form, output, lot)
-    prove has_same_lot(form, entry.lines, lines_of(other(form), lot))
+    adds_its_entry(form, style, output, lot)
+    prove has_same_lot(form, entry.lines, lines_of(other(form), style, lot))
   }
 }
 
-proof fn adds_its_entry(form: Form, output: [u8], lot: Lot) {
+proof fn adds_its_entry(form: Form, style: Style, output: [u8], lot: Lot) {
   require output == "" or output.ends_with("\n"), not output.starts_with(byte_order_mark)
 
-  spec lines = lines_of(other(form), lot)
+  spec lines = lines_of(other(form), style, lot)
   spec longer = output + gap(form, output) + lines.join("\n") + "\n"
   spec before = entries_in(other(form), output.line_list())
   spec after = entries_in(other(form), longer.line_list())
@@ -193,9 +201,9 @@ proof fn adds_its_entry(form: Form, output: [u8], lot: Lot) {
     and after[before.size].lines == lines
   claim says(other(form), lines, lot) and not longer.starts_with(byte_order_mark)
 
-  label.says_itself(lot)
+  label.says_itself(lot, style)
   record.says_itself(lot)
-  label.is_one_line(lot)
+  label.is_one_line(lot, style)
   record.is_whole_lines(lot)
   lines_split_back(lines)
   lines_append(output, gap(form, output))
