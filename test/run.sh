@@ -43,6 +43,24 @@ awk 'BEGIN {
 "$PROGRAM" read --table table.csv alike > alike.records
 "$PROGRAM" write --table table.csv alike.records | cmp alike -
 
+# Ditto marks come back, on 100,000 lots and 100,000 times on one, and are judged in a register.
+awk 'BEGIN {
+  for (i = 0; i < 100000; i++) {
+    print "squash|Table Queen|2026|n" i "|" (i ? "n" (i - 1) : "-") "|+=,?TABLE QUEEN,?=|distance|800m|pure"
+  }
+  printf "squash|Table Queen|2026|??"
+  for (i = 0; i < 100000; i++) printf ",?="
+  print "|none|-|-"
+}' > dittos
+
+"$PROGRAM" read --table table.csv --register dittos dittos > dittos.records
+"$PROGRAM" write --table table.csv --register dittos --short dittos.records > dittos.short
+cmp dittos dittos.short
+"$PROGRAM" write --table table.csv --register dittos dittos.records > dittos.full
+sed 's/=/Table Queen/g' dittos | cmp dittos.full -
+"$PROGRAM" trace --table table.csv --register dittos n99999 > out
+test "$(grep -c 'known Table Queen, possible TABLE QUEEN, possible Table Queen; purity: upheld$' out)" = 100000
+
 # Output that's lost is reported.
 if [ -w /dev/full ]; then
   code=0
