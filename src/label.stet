@@ -395,6 +395,12 @@ proof fn splits_into_sources(lot: Lot, style: Style) {
   }
 }
 
+proof fn source_says_itself(source: Source, variety: Name, style: Style) {
+  require if source is :known(name) | :possible(name) and name == "=" { variety == "=" }
+
+  claim says_source(source_text(source, variety, style), source, variety)
+}
+
 pub proof fn says_itself(lot: Lot, style: Style) {
   claim says(label_text(lot, style), lot)
 
@@ -402,6 +408,8 @@ pub proof fn says_itself(lot: Lot, style: Style) {
   splits_into_sources(lot, style)
   prove every source in lot.pollen {
     says_source(source_text(source, lot.variety, style), source, lot.variety)
+  } by {
+    source_says_itself(source, lot.variety, style)
   }
 
   prove says_pollen(pollen_text(lot, style), lot.pollen, lot.variety)
