@@ -240,3 +240,16 @@ pub spec fn lines_of(form: Form, style: Style, lot: Lot) -> [[u8]] {
 pub spec fn other(form: Form) -> Form {
   if form == :labels { :records } else { :labels }
 }
+
+// Which records are converted doesn't depend on the style (see `is_convertible`). Nor does the
+// complaint about one that isn't.
+pub proof fn style_changes_no_complaint(judge: Judge, lines: [Text], first_line: Int) {
+  require lines.size > 0
+
+  claim if convert_record(judge, lines, first_line, :full) fails Complaint(full)
+      and convert_record(judge, lines, first_line, :short) fails Complaint(short) {
+    short == full
+  }
+
+  convert.fails_in_any_style(judge, lines)
+}

@@ -84,3 +84,26 @@ pub proof fn there_and_back(judge: Judge, lot: Lot, first: Style, again: Style) 
 
   claim to_label(judge, to_record(judge, label.write(lot, first)), again) == label.write(lot, again)
 }
+
+// A record that can't be written in full can't be written short either, and for the same reason.
+pub proof fn fails_in_any_style(judge: Judge, lines: [Text]) {
+  claim if to_label(judge, lines, :full) fails record.BadLayout(a) {
+    to_label(judge, lines, :short) fails record.BadLayout(b) and a == b
+  }
+
+  claim if to_label(judge, lines, :full) fails lot.BadField(a) {
+    to_label(judge, lines, :short) fails lot.BadField(b) and a == b
+  }
+
+  claim if to_label(judge, lines, :full) fails Refusal(a) {
+    to_label(judge, lines, :short) fails Refusal(b) and identical(a, b)
+  }
+
+  claim if to_label(judge, lines, :full) fails lot.NamedUnknown(_) {
+    to_label(judge, lines, :short) fails lot.NamedUnknown(_)
+  }
+
+  claim if to_label(judge, lines, :full) fails record.NamedDitto(_) {
+    to_label(judge, lines, :short) fails record.NamedDitto(_)
+  }
+}

@@ -10,8 +10,8 @@ import ./distance { Distance, compact_text, spells, spells_itself }
 import ./lineage { Lineage, listing, lists, lists_itself, lists_just_one, write_parents }
 import ./lot { BadField, Field, Lot, Name, Source, SourceName, ditto }
 import ./separated {
-  is_in_a_part, is_not_trimmed_off, is_item, is_line, joins_into_item, offset_after, parts_around,
-  splits_back, survives_trim, trim_keeps_parts,
+  is_in_a_part, is_not_trimmed_off, is_item, is_line, joins_into_item, joins_no_longer,
+  offset_after, parts_around, splits_back, survives_trim, trim_keeps_parts,
 }
 
 pub data WrongFieldCount { found: Size }
@@ -428,4 +428,12 @@ pub proof fn is_one_line(lot: Lot, style: Style) {
 
   if lot.lineage is some(own) { lists_itself(own, :on_label) }
   joins_into_item(field_texts(lot, style), "|", '\n')
+}
+
+// Ditto marks never make a label longer.
+pub proof fn is_never_longer(lot: Lot) {
+  claim write(lot, :short).size <= write(lot, :full).size
+
+  joins_no_longer(source_texts(lot, :short), source_texts(lot, :full), ",")
+  joins_no_longer(field_texts(lot, :short), field_texts(lot, :full), "|")
 }

@@ -46,6 +46,17 @@ pub proof fn joins_into_item(items: [[u8]], between: [u8], separator: u8) {
   if items.size > 1 { joins_into_item(items[..items.size - 1], between, separator) }
 }
 
+pub proof fn joins_no_longer(items: [[u8]], longer: [[u8]], between: [u8]) {
+  require items.size == longer.size, every i, item in items { item.size <= longer[i].size }
+  decreases items.size
+
+  claim items.join(between).size <= longer.join(between).size
+
+  if items.size > 1 {
+    joins_no_longer(items[..items.size - 1], longer[..items.size - 1], between)
+  }
+}
+
 // Where a word that begins `second` is, once `first + gap + second` has been trimmed.
 pub spec fn offset_after(first: [u8], gap: [u8]) -> Int {
   first.size - spaces_from(first, 0) + gap.size
