@@ -7,6 +7,7 @@ recorded, and a purity claim that the growing record or the parent lots don't su
 
     tmp/seedlabel read --table TABLE [FILE]     # labels, one to a line, into records
     tmp/seedlabel write --table TABLE [FILE]    # records, with blank lines between, into labels
+    tmp/seedlabel write --table TABLE --short [FILE]    # the same, with ditto marks
     tmp/seedlabel trace --table TABLE --register FILE NUMBER    # a lot and its ancestors
 
 With no FILE, `read` and `write` take standard input, and both look up parent lots in an optional
@@ -39,13 +40,16 @@ both a number and parents, or neither. All the rest are required.
 | Lot number | `27-1` | `Lot: 27-1` |
 | Parent lots, with commas between | `26-1,26-2` or `-` | `Parents: 26-1, 26-2` or `none recorded` |
 | Pollen sources, with commas between | `+Acorn`, `?Acorn` or `??` | `Pollen: known Acorn`, `possible Acorn` or `unknown` |
+| … or the lot's own variety | `+=` or `?=` | `Pollen: known Delicata` or `possible Delicata` |
 | … or if none was recorded | `-` | `Pollen: none recorded` |
 | Isolation method, in your own words | `bag`, `distance`, `none` | `Isolation: bag` |
 | Distance, in whole meters or feet | `800m`, `50ft` or `-` | `Distance: 800 m`, `50 ft` or `not recorded` |
 | Purity | `pure` or `-` | `Purity: claimed` or `not claimed` |
 
 A number is ASCII letters, digits and `-`, and doesn't begin with `-`. Numbers match whatever their
-capitals. A lot can't name itself as a parent, or one parent twice.
+capitals. A lot can't name itself as a parent, or one parent twice. Two parents that lose the comma
+between them, as in `26-126-2`, are read as one number. That only shows as a parent that's not in the
+register, and not at all if some lot does have that number.
 
 A name can't be blank, or contain `|` or control characters. A source's name can't contain `,`, `;`,
 `?`, `+`, another keyboard's form of those such as `？`, `known` or `possible` either, so that a lost
@@ -65,6 +69,26 @@ A malformed label is shown with the first faulty field underlined:
     stdin:1: malformed label: Harvest year should be four digits, such as 2026
       kale|Lacinato|25|??|none|-|-
                     ^^
+
+## The ditto mark
+
+On a label, in the register too, `=` in place of a source's name means the lot's own variety. It needs
+its `+` or `?`, and may come more than once. Records and traces spell it out, as the label's variety
+is spelled. A longer name such as `=A` or `F2=B` is an ordinary one, and `=` means nothing special in
+the other fields.
+
+`write` gives names in full, unless you add `--short`:
+
+    $ echo 'tomato|Cherokee Purple|2026|+Cherokee Purple,?Brandywine,??|bag|-|-' |
+        tmp/seedlabel read --table examples/isolation.csv |
+        tmp/seedlabel write --table examples/isolation.csv --short
+    tomato|Cherokee Purple|2026|+=,?Brandywine,??|bag|-|-
+
+Only a source that's spelled exactly like the variety is shortened. "cherokee purple" stays in full,
+so that it comes back as you typed it.
+
+The mark is malformed if no source could have the variety's name, as with "Unknown" or "Sugar+". So
+is a record with a source called just `=`, unless that's the variety's name too.
 
 ## The table
 
@@ -119,13 +143,17 @@ Proved, for every input, table and register:
   are around its fields and sources, and however a record's lines are ordered or its headings
   capitalized. It's read as just what it says: one source for each that's written, as certain as
   it's marked and in the same order, its number and parents as they're written, and a purity claim
-  only if it makes one. A label's pollen that has a plain `?` anywhere in it is never read as all
-  known.
+  only if it makes one. A ditto mark is read as the label's own variety, in the same spelling. A
+  label's pollen that has a plain `?` anywhere in it is never read as all known.
 - **A lost comma.** Two sources on a label never pass for one. Nor do two in a record, if there's
   still a space between them.
 - **A lost `?`.** A good label that loses any one `?` from its pollen is malformed.
 - **Converting.** A label or a record, as this program writes it, reads back as exactly the same
-  lot. So converting there and back gives the same label again, however often it's done.
+  lot, with or without `--short`. So converting there and back gives the same label again, however
+  often it's done, if it's written the same way each time.
+- **`--short`.** A short label has `=` for just those sources that are spelled like its variety, and
+  never has more bytes than the full one. The same records are converted either way, and one that's
+  refused or breaks the notation gets the same complaint.
 - **The table.** A file is accepted exactly when it's CSV with the right header, good rows, and no
   crop and method twice. A lot's isolation is enough exactly when one of that file's rows says so.
   Feet and meters are compared exactly.
@@ -167,6 +195,8 @@ Only tested:
 - A record that loses both a comma and the space after it. That goes unnoticed if it happens to
   spell "Unknown" or "Impossible", or a name that begins with "unknown".
 - That a run stops soon after its output is lost.
+- That `--short` on the command line is what chooses short labels, and that it leaves the whole of
+  standard error as it was.
 - The command line, opening the right files, line endings, a file's byte-order mark, and the
   difference between exit codes 1 and 2.
 - The wording of messages, that a complaint carries the right message to standard error, and which
