@@ -38,10 +38,13 @@ fn lots_met(register: Register, start: Number) -> List<Number> {
 
   var met: List<Number> = [start], keys = Set.of([number_key(start)]), done = 0
   while done < met.size {
+    // The start stays first, and `keys` mirrors `met`.
     invariant 0 <= done <= met.size and met.size > 0 and met[0] == start and are_keys_of(keys, met)
 
     // The lots before `done` have had their parents added, and the rest are waiting their turn.
     invariant has_parents_of(register, met, done)
+
+    // Only ancestors have been met, and none twice.
     invariant are_distinct(met) and are_ancestors(register, met)
 
     child = copy met[done]

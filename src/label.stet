@@ -313,7 +313,7 @@ pub proof fn never_merges(
   claim not says_source(first + gap + second, one, variety)
 
   prove (first + gap + second)[1..] == first[1..] + gap + second
-  prove first[1..].trim() != "" by { cases a }
+  prove first[1..].trim() != ""
 
   survives_trim(first[1..], gap, second, 1)
 }
@@ -415,7 +415,6 @@ pub proof fn says_itself(lot: Lot, style: Style) {
   prove says_pollen(pollen_text(lot, style), lot.pollen, lot.variety)
   if lot.lineage is some(own) { lists_itself(own, :on_label) }
   if lot.distance is some(recorded) { spells_itself(recorded) }
-  prove says_distance(distance_text(lot.distance), lot.distance)
 }
 
 pub proof fn is_one_line(lot: Lot, style: Style) {
@@ -435,5 +434,4 @@ pub proof fn is_never_longer(lot: Lot) {
   claim write(lot, :short).size <= write(lot, :full).size
 
   joins_no_longer(source_texts(lot, :short), source_texts(lot, :full), ",")
-  joins_no_longer(field_texts(lot, :short), field_texts(lot, :full), "|")
 }

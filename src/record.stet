@@ -312,8 +312,6 @@ pub proof fn never_merges(first: [u8], gap: [u8], second: [u8], a: Source, b: So
   // The whole begins as the first source does, and is longer.
   spec whole = first + gap + second
   prove first.size > 0 and whole[0] == first[0] and whole.size > first.size
-  prove first[0] == initial(a)
-  prove if says_source(whole, one) { initial(one) == initial(a) }
 
   if a is not :unknown {
     start = if a is :known(_) { "known ".size } else { "possible ".size }
@@ -329,14 +327,6 @@ pub proof fn never_merges(first: [u8], gap: [u8], second: [u8], a: Source, b: So
     name = (first[start..] + gap + second).trim()
     at = offset_after(first[start..], gap)
     prove every source_name: SourceName { source_name != name } by { has_no_word(source_name, at) }
-  }
-}
-
-spec fn initial(source: Source) -> u8 {
-  match source {
-    :known(_) => 'k'
-    :possible(_) => 'p'
-    :unknown => 'u'
   }
 }
 
