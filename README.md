@@ -139,61 +139,62 @@ any of them is missing, and otherwise with 0.
 ## What's proved, and what's tested
 
 Proved, for every input, table and register:
-- **Reading.** A label or a record is accepted exactly when it follows the notation, whatever spaces
-  are around its fields and sources, and however a record's lines are ordered or its headings
-  capitalized. It's read as just what it says: one source for each that's written, as certain as
-  it's marked and in the same order, its number and parents as they're written, and a purity claim
-  only if it makes one. A ditto mark is read as the label's own variety, in the same spelling. A
-  label's pollen that has a plain `?` anywhere in it is never read as all known.
-- **A lost comma.** Two sources on a label never pass for one. Nor do two in a record, if there's
-  still a space between them.
+- **Reading.** A label or a record is accepted exactly when it follows the notation. Spaces around
+  fields and sources don't matter, nor do the order of a record's lines and its headings' capitals.
+  It's read as just what it says: one source for each that's written, as certain as it's marked and
+  in the same order, its number and parents as they're written, and a purity claim only if it makes
+  one. A ditto mark is read as the label's own variety, in the same spelling. A label's pollen that
+  has a plain `?` anywhere in it is never read as all known.
+- **A lost comma between sources.** Two sources on a label never pass for one. Nor do two in a
+  record, if there's still a space between them.
 - **A lost `?`.** A good label that loses any one `?` from its pollen is malformed.
 - **Converting.** A label or a record, as this program writes it, reads back as exactly the same
-  lot, with or without `--short`. So converting there and back gives the same label again, however
-  often it's done, if it's written the same way each time.
-- **`--short`.** A short label has `=` for just those sources that are spelled like its variety, and
-  never has more bytes than the full one. The same records are converted either way, and one that's
-  refused or breaks the notation gets the same complaint.
+  lot, with or without `--short`. So no number of conversions changes a lot.
+- **`--short`.** A short label has `=` for just those sources that are spelled exactly like its
+  variety, and never has more bytes than the full one. The same records are converted either way,
+  and one that's refused or breaks the notation gets the same complaint.
 - **The table.** A file is accepted exactly when it's CSV with the right header, good rows, and no
   crop and method twice. A lot's isolation is enough exactly when one of that file's rows says so.
   Feet and meters are compared exactly.
 - **Purity.** In both directions, a well-formed lot is refused exactly when it claims purity without
   the support described above, from the table, its own pollen and its parents.
 - **Descent.** Every lot that a pure lot descends from, however far back, is in the register and is
-  itself pure, of the same crop and variety, and harvested no later.
+  itself pure, of the same crop and variety, and harvested no later. This goes by the parents that
+  the lot itself names. It isn't compared with the register's label of the same number.
 - **The register.** One that's accepted has no malformed label and no lot that's its own ancestor.
-  It holds every numbered lot of its lines, and no other. Two that are accepted, and have the same
-  lines in any order, agree about every claim and about what each parent lacks.
+  It holds every numbered lot of its lines, and no other. If it's still accepted with its lines in
+  another order, every claim gets the same verdict, and each parent lacks the same things.
 - **A trace.** It prints a line for the lot, then one for each ancestor, just once, and nothing
   else. A line ends with the pollen as the lot's record spells it and the verdict that converting
   the lot would get, or else says that it's not in the register. The exit code is 0 only if none is
   missing and no output was lost.
 - **"Unknown".** No known or possible source has a name that matches "unknown". So a lot whose
   variety is "Unknown" is never pure if it lists any source.
-- **Reasons.** Each reason for a refusal is true. They include the lack of isolation, if there is
-  one, every source that stands against the claim, and everything that each parent lacks. The
-  refusal's text has a line for each.
+- **Reasons.** Each reason that's found for a refusal is true. They include the lack of isolation,
+  if there is one, every source that stands against the claim, and everything that each parent
+  lacks. That the message you see gives each of them, and gives it rightly, is only tested.
 - **A whole conversion.** Only a rejected table or register, or a failure to read or write, stops it
   early. Otherwise each lot is either printed or complained of, once and in order. A complaint names
   one of that lot's own lines. What's printed splits back into the same lots, and nothing else. The
   exit code is 0 exactly when every lot was converted and no output was lost.
 
-The proofs start at the lines that Stet's library reads, and at the cells that its CSV reader finds.
-They end at the bytes for standard output, and at the complaint that's handed over for standard
-error. They don't rule out a panic, or running out of memory.
+The proofs begin once the files have been split into lines, or the table into cells. They cover
+what goes to standard output, and which lots are complained of, but not what appears on standard
+error. They don't rule out a crash, or running out of memory.
 
 Only tested:
-- Which characters a name or a number may have, which spellings count as the same one, how a list of
-  parents is spaced or says "none", and which heading goes with which field. The proofs take the
-  program's own word for those. So it's only tested that spaces and invisible characters never decide
-  a claim, or disguise "unknown".
-- That a good register is always accepted, and that the same label twice spoils one.
-- The order of a trace's ancestors, what its lines say before the pollen, and the order of a
-  refusal's lines about parents. So it's only tested that reordering a register leaves a trace as it
-  was.
+- Which names and numbers are allowed, and which count as the same. Every rule above relies on the
+  program's own test for those. So it's only tested that spaces and invisible characters
+  never decide a claim, or disguise "unknown".
+- How a list of parents is spaced or says "none", and which heading goes with which field.
+- That every line of the register's file is taken in, that a good register is always accepted, and
+  that the same label twice spoils one.
+- That a trace gives a registered lot's number, variety, crop, year and parents rightly.
+- The order of a trace's ancestors, and of a refusal's lines about parents. So it's only tested that
+  reordering a register leaves a trace as it was.
 - Speed, with 100,000 lots in one line of descent, and pooled in every generation.
-- A record that loses both a comma and the space after it. That goes unnoticed if it happens to
-  spell "Unknown" or "Impossible", or a name that begins with "unknown".
+- That a record is malformed if it loses both the comma and the space between two sources. It isn't
+  if the joined words spell "Unknown" or "Impossible", or a name that begins with "unknown".
 - That a run stops soon after its output is lost.
 - That `--short` on the command line is what chooses short labels, and that it leaves the whole of
   standard error as it was.
