@@ -49,3 +49,53 @@ The worst come first. The table is examples/isolation.csv.
 8. **Two slips on the command line go unreported.** A second `--table` or `--register` replaces the
    first, so a laxer table that's given last decides. And `--register /dev/stdin`, with labels piped
    in and no FILE, converts nothing and exits with 0.
+
+## 2027-01-06, a second review, at 61bfbe1
+
+**No bug found.**
+
+### What I tried
+- Standard error, against a separate model. 18,300 refusals, in both directions, gave the right
+  reasons in the right order. 24,000 malformed labels and shuffled records each pointed at the right
+  line and field.
+- Every non-ASCII character inside a source's name, every default-ignorable character and kind of
+  space, and 217,000 pairs of names that differ in capitals or in how their accents were typed.
+  Matching followed NOTES.md, but for the Turkish capitals above, and each accepted label came back
+  the same.
+- Typing at a terminal, input that comes a byte at a time, pipes that are slow or don't block,
+  standard error merged with the output, closed or full streams, and a file's name that isn't UTF-8.
+- Tables as a spreadsheet saves them: quoted, with a cell that spans lines, with semicolons, or with
+  an empty last row. The last two are rejected, at the right line.
+- Other shapes of large input: a table of 200,000 rows, a lot with 200,000 parents, a cycle of
+  200,000 lots, a name with 400,000 accents, and a 50 MB line. Each took under a second.
+
+### For the owner to decide
+These add to the eight above, worst first. The table is examples/isolation.csv, except in 13.
+
+9. **Shortening the register through the program drops its refused lots.** A register may hold a
+   refused claim, but `read` leaves that lot out. Piping examples/register.txt through `read` and
+   `write --short` gives 26-1 alone. Standard error reports the refusal, but the pipeline exits with
+   0, so a script that then replaces the register loses 27-1. Should README.md warn of this?
+10. **A doubt about the variety itself doesn't stop a claim.**
+    `squash|Delicata?|2026|-|distance|800m|pure` passes, and so does
+    `squash|Delicata x Acorn F1|2026|+=|distance|800m|pure`.
+11. **Some rare characters get past the rules for names.**
+    - The blank Braille cell, U+2800, can't be seen, but is neither a space nor default-ignorable.
+      With it after "Unknown", `squash|Unknown|2026|?=|distance|800m|pure` passes. With it after
+      `+Delicata`, a good Delicata claim is refused. It also passes for a variety by itself.
+    - `+Acorn⸮`, `+Acorn‽` and `+Acorn꘏` (the Vai question mark) are known sources.
+      `+Acorn‚Delicata`, with U+201A for its comma, is one source. README.md rules out "another
+      keyboard's form" of the marks, but NOTES.md's list doesn't name these.
+12. **Four messages don't say enough to act on.**
+    - README.md says that `trace` shows why a claim is refused. For a registered
+      `squash|Delicata|2026|b|-|-|distance|799m|pure`, it shows no parents, no pollen and
+      `purity: refused`, and nothing of the isolation. Only `read` on that label gives the reason.
+    - A refusal doesn't give the lot's own number. Those of 27-5 and 27-6, of one variety and year,
+      can differ only in their line numbers, which are of little use in a pipeline.
+    - `+Acorn？` is told the marks that a name can't contain, and `？` isn't among them.
+    - Joining two files that each begin with a byte-order mark makes the second one's first label
+      malformed. Its crop "should be a name", and looks like one.
+13. **A refusal respells the table's methods.** With rows for "Großer Abstand" and "Σάκος", a claim by
+    another method is told `only "grosser abstand", "σάκοσ"`. Both spellings do work on a label. This
+    is the nearest to a bug: NOTES.md says that names are written back as typed, which I took to be
+    about labels and records.
