@@ -660,6 +660,88 @@ test "a register from Windows is read" with scenarios {
   })
 }
 
+// ## A lot that's in the register itself
+
+const registered = """
+  squash|Delicata|2026|26-1|-|?Acorn,??|distance|200m|-
+  squash|Delicata|2027|27-1|26-1,26-2|-|hand pollination|-|pure
+  squash|Delicata|2026|A-3|-|-|distance|900m|pure
+
+  """
+
+// The record of a lot with no parents and no distance, which claims purity.
+fn pure_record(
+  number: Str,
+  crop: Str = "squash",
+  variety: Str = "Delicata",
+  year: Int = 2026,
+  pollen: Str = "none recorded",
+  method: Str = "hand pollination",
+) -> Text {
+  """
+    Crop: {crop}
+    Variety: {variety}
+    Harvest year: {year}
+    Lot: {number}
+    Parents: none recorded
+    Pollen: {pollen}
+    Isolation: {method}
+    Distance: not recorded
+    Purity: claimed
+
+    """
+}
+
+test "a lot that the register doubts can't be relabeled as pure" with scenarios {
+  input = """
+    squash|Delicata|2026|26-1|-|-|hand pollination|-|pure
+    squash|Delicata|2027|27-1|-|-|hand pollination|-|pure
+    squash|Delicata|2026|26-1|-|-|hand pollination|-|-
+    squash|Delicata|2026|26-9|-|-|hand pollination|-|pure
+
+    """
+
+  stdout = "{pure_record("26-1").replace("claimed", "not claimed")}\n{pure_record("26-9")}"
+  stderr = """
+    stdin:1: purity claim refused for squash "Delicata", 2026
+      - lot 26-1 in the register doesn't claim purity
+    stdin:2: purity claim refused for squash "Delicata", 2027
+      - lot 27-1 in the register claims purity, but that claim is refused
+
+    """
+
+  with_tool(() => {
+    expect run_with_register("read", registered, input)
+      == CommandResult { exit_code: 1, stdout, stderr }
+  })
+}
+
+test "a record can't be relabeled with the number of another pure lot" with scenarios {
+  input = [
+    pure_record("a-3", variety: "Acorn"),
+    pure_record("a-3", year: 2027),
+    pure_record("a-3", crop: "tomato", method: "bag"),
+    pure_record("a-3", variety: "DELICATA", pollen: "known Delicata"),
+  ]
+
+  stdout = "squash|DELICATA|2026|a-3|-|+Delicata|hand pollination|-|pure\n"
+  stderr = """
+    stdin:1: purity claim refused for squash "Acorn", 2026
+      - lot a-3 in the register is another variety, "Delicata"
+    stdin:11: purity claim refused for squash "Delicata", 2027
+      - lot a-3 in the register was harvested in 2026, not 2027
+    stdin:21: purity claim refused for tomato "Delicata", 2026
+      - lot a-3 in the register is another crop, "squash"
+
+    """
+
+  with_tool(() => {
+    write_file("lots.txt", registered)
+    expect run_with_rows("write --register lots.txt", squash_rows + tomato_rows, input.join("\n"))
+      == CommandResult { exit_code: 1, stdout, stderr }
+  })
+}
+
 // ## Traces
 
 test "a trace goes back a generation at a time, and shows each lot once" with scenarios {
