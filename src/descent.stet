@@ -177,6 +177,20 @@ spec fn has_lack(
 
 // ## What must never happen
 
+// However a lot is relabeled, it's only called pure if the register's label of its number, should
+// there be one, is of the same harvest and would be called pure too.
+pub proof fn is_never_purer_than_registered(judge: Judge, lot: Lot) {
+  require lot.is_claimed_pure, judge.accepts(lot)
+
+  claim if lot.lineage is some(own) and judge.register.find(own.number) is some(registered) {
+    registered.is_claimed_pure
+      and judge.accepts(registered)
+      and match_key(registered.crop) == match_key(lot.crop)
+      and match_key(registered.variety) == match_key(lot.variety)
+      and registered.year == lot.year
+  }
+}
+
 // Follow any line of descent back from a lot that's called pure, as far as you like. The lot at its
 // end is in the register, is of the same kind, and has a record that supports its own claim.
 pub proof fn descends_from_pure(judge: Judge, lot: Lot, line: [Number]) {
