@@ -13,8 +13,10 @@
 3. No lot is read or written as pure unless the table covers its crop and its method, and it was
    grown at least as far away as the table asks.
 4. No lot is called pure when its own record says that it crossed, or may have.
-5. If my record and my parent lots do support the claim, or I make none, my lot isn't refused.
-6. When a claim is refused, I'm told everything that was lacking, in my lot and in each parent.
+5. If my record, my parent lots and any label of my lot's number in the register do support the
+   claim, or I make none, my lot isn't refused.
+6. When a claim is refused, I'm told everything that was lacking, in my lot, in each parent and in
+   my lot's own label in the register.
 7. A malformed label, record, table or register is pointed out, and never guessed at.
 8. Adding a character that can't be seen to a name, or changing the kind or number of spaces between
    its words, never changes whether a well-formed lot's claim is refused.
@@ -27,6 +29,8 @@
 13. Reordering a good register's lines never changes an answer.
 14. `--short` never changes which lots are converted, or what I'm told about those that aren't.
 15. A label written with `--short` is never longer than the one written without it.
+16. No lot is converted as pure while the register's label of its number makes no claim, or one
+    that's refused.
 
 ## Other rules that a user would notice
 - To match crops, methods, varieties and sources, in lots and in the table, Unicode's
@@ -78,8 +82,9 @@
   itself, such as an unclosed quote, comes first.
 - Only capitals are ignored in a lot's number, so `7` and `07` are two lots. Spaces around the number
   that's given to `trace` are ignored, as on a label.
-- A lot that's being converted isn't compared with the register's label of the same number. It's
-  judged by its own label, and by what the register says of its parents.
+- A refusal's lines about the lot's own label in the register come last: crop, variety, year, and
+  then the claim. They spell the number as the refused lot does. A refused label that's converted
+  just as it's registered gets the line about its registered claim too.
 - A refusal spells a parent's number as the refused lot does. It says that a parent's own claim is
   refused, and not why: a trace shows where the trouble began. The line about an "unknown" variety
   with several parents comes after the lot's own reasons, and before its parents'.

@@ -136,6 +136,18 @@ any of them is missing, and otherwise with 0.
     26-1: Delicata squash, 2026; parents: none recorded; pollen: possible Acorn, unknown; purity: not claimed
     26-2: not in the register
 
+If a lot claims purity and its own number is in the register, the registered label has to have the
+same crop, variety and year, and a claim that stands.
+
+    $ echo 'squash|Delicata|2026|26-1|-|-|hand pollination|-|pure' |
+        tmp/seedlabel read --table examples/isolation.csv --register examples/register.txt
+    stdin:1: purity claim refused for squash "Delicata", 2026
+      - lot 26-1 in the register doesn't claim purity
+
+Nothing else is compared, so the two labels may differ in their parents, pollen, method and distance.
+A lot with no claim converts whatever the register says of it. And a lot that's relabeled with a new
+number, or with none, isn't recognized.
+
 ## What's proved, and what's tested
 
 Proved, for every input, table and register:
@@ -157,10 +169,13 @@ Proved, for every input, table and register:
   crop and method twice. A lot's isolation is enough exactly when one of that file's rows says so.
   Feet and meters are compared exactly.
 - **Purity.** In both directions, a well-formed lot is refused exactly when it claims purity without
-  the support described above, from the table, its own pollen and its parents.
+  the support described above, from the table, its own pollen, its parents and its own label in the
+  register.
+- **Relabeling.** A lot whose number is in the register is only called pure if the registered label
+  would be too, and has the same crop, variety and year.
 - **Descent.** Every lot that a pure lot descends from, however far back, is in the register and is
   itself pure, of the same crop and variety, and harvested no later. This goes by the parents that
-  the lot itself names. It isn't compared with the register's label of the same number.
+  the lot itself names, which aren't compared with those on the register's label of its number.
 - **The register.** One that's accepted has no malformed label and no lot that's its own ancestor.
   It holds every numbered lot of its lines, and no other. If it's still accepted with its lines in
   another order, every claim gets the same verdict, and each parent lacks the same things.
@@ -171,8 +186,9 @@ Proved, for every input, table and register:
 - **"Unknown".** No known or possible source has a name that matches "unknown". So a lot whose
   variety is "Unknown" is never pure if it lists any source.
 - **Reasons.** Each reason that's found for a refusal is true. They include the lack of isolation,
-  if there is one, every source that stands against the claim, and everything that each parent
-  lacks. That the message you see gives each of them, and gives it rightly, is only tested.
+  if there is one, every source that stands against the claim, and everything that each parent, or
+  the lot's own label in the register, lacks. That the message you see gives each of them, and gives
+  it rightly, is only tested.
 - **A whole conversion.** Only a rejected table or register, or a failure to read or write, stops it
   early. Otherwise each lot is either printed or complained of, once and in order. A complaint names
   one of that lot's own lines. What's printed splits back into the same lots, and nothing else. The
@@ -190,8 +206,8 @@ Only tested:
 - That every line of the register's file is taken in, that a good register is always accepted, and
   that the same label twice spoils one.
 - That a trace gives a registered lot's number, variety, crop, year and parents rightly.
-- The order of a trace's ancestors, and of a refusal's lines about parents. So it's only tested that
-  reordering a register leaves a trace as it was.
+- The order of a trace's ancestors, and of a refusal's lines about the register. So it's only tested
+  that reordering a register leaves a trace as it was.
 - Speed, with 100,000 lots in one line of descent, and pooled in every generation.
 - That a record is malformed if it loses both the comma and the space between two sources. It isn't
   if the joined words spell "Unknown" or "Impossible", or a name that begins with "unknown".

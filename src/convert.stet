@@ -1,5 +1,5 @@
-// The two conversions. Each one refuses a purity claim that the lot's record or its parents
-// don't support.
+// The two conversions. Each one refuses a purity claim that the lot's record, its parents or its
+// own label in the register don't support.
 import ./descent { Flaw, Judge }
 import ./label { Style }
 import ./lot { Lot }

@@ -1,14 +1,16 @@
-// Decides whether a lot's parents support its claim to be pure.
+// Decides whether a lot's parents, and its own label in the register, support its claim to be pure.
 import ./isolation { Table }
 import ./lineage { Number, number_key }
 import ./lot { Lot, Name, Year, match_key }
 import ./purity
 import ./register { Register, holds_lines, same_lots }
 
-// One thing that's wrong with a lot's descent.
-pub type Flaw = pooled_unknown | parent(Number, Lack)
+// One thing that's wrong with a lot's descent, or with the register's label of its own number.
+pub type Flaw = pooled_unknown | parent(Number, Lack) | registered(Number, Conflict)
 
 pub type Lack = missing | other_crop(Name) | other_variety(Name) | later(Year) | unclaimed | refused
+
+pub type Conflict = other_crop(Name) | other_variety(Name) | other_year(Year) | unclaimed | refused
 
 // All that a claim is judged by.
 pub type Judge {
@@ -36,7 +38,7 @@ pub fn Judge.new(take rules: Table, take register: Register) -> Judge {
     lot = register.lots[key]
     if lot.is_claimed_pure
         and purity.shortfalls(rules, lot).is_empty()
-        and flaws_of(register, upheld, lot).is_empty() {
+        and descent_flaws(register, upheld, lot).is_empty() {
       upheld.add(key)
     }
 
@@ -57,27 +59,36 @@ pub fn Judge.upholds(self, number: Str) -> Bool {
   @upheld.has(number_key(number))
 }
 
-// Returns everything in the lot's descent that stands against its claim, if it makes one.
+// Returns everything in the register that stands against the lot's claim, if it makes one.
 pub fn Judge.flaws(self, lot: Lot) -> List<Flaw> {
-  claim result.is_empty() == (not lot.is_claimed_pure or is_well_bred(@register, @upheld, lot))
+  claim result.is_empty()
+    == (not lot.is_claimed_pure
+      or (is_well_bred(@register, @upheld, lot) and is_as_registered(@register, @upheld, lot)))
 
   // Every flaw that the lot has is given, and no other.
   claim if lot.is_claimed_pure {
     every flaw: Flaw { result.has(flaw) == has_flaw(@register, @upheld, lot, flaw) }
   }
 
-  if lot.is_claimed_pure { flaws_of(@register, @upheld, lot) } else { [] }
+  if not lot.is_claimed_pure { return [] }
+  own = lot.lineage else return []
+  conflicts = conflicts_of(@register, @upheld, lot, own.number)
+  descent_flaws(@register, @upheld, lot)
+    + conflicts.map(conflict => Flaw.registered(own.number, conflict))
 }
 
-fn flaws_of(register: Register, upheld: Set<Text>, lot: Lot) -> List<Flaw> {
+fn descent_flaws(register: Register, upheld: Set<Text>, lot: Lot) -> List<Flaw> {
   claim result.is_empty() == is_well_bred(register, upheld, lot)
-  claim every flaw: Flaw { result.has(flaw) == has_flaw(register, upheld, lot, flaw) }
+  claim every flaw: Flaw {
+    result.has(flaw) == (flaw is not :registered(_, _) and has_flaw(register, upheld, lot, flaw))
+  }
 
   var found = List<Flaw>()
 
   // Two lots that nobody can name needn't be of one variety.
   if lot.parents().size >= 2 and match_key(lot.variety) == "unknown" { found.push(:pooled_unknown) }
   for at, number in lot.parents() {
+    invariant every flaw in found { flaw is not :registered(_, _) }
     invariant found.has(:pooled_unknown) == is_pooled_unknown(lot)
     invariant every parent: Number {
       every lack: Lack {
@@ -114,16 +125,39 @@ fn lacks_of(register: Register, upheld: Set<Text>, lot: Lot, number: Number) -> 
   found
 }
 
-// A parent's names are usually spelled as its child's are, which saves making their keys.
+fn conflicts_of(register: Register, upheld: Set<Text>, lot: Lot, number: Number) -> List<Conflict> {
+  claim result.is_empty() == is_free_or_same(register, upheld, lot, number)
+  claim every conflict: Conflict {
+    result.has(conflict) == has_conflict(register, upheld, lot, number, conflict)
+  }
+
+  key = number_key(number)
+  entry = register.lots.get(key) else return []
+
+  var found = List<Conflict>()
+  if not names_match(entry.crop, lot.crop) { found.push(:other_crop(entry.crop)) }
+  if not names_match(entry.variety, lot.variety) { found.push(:other_variety(entry.variety)) }
+  if entry.year != lot.year { found.push(:other_year(entry.year)) }
+  if not entry.is_claimed_pure {
+    found.push(:unclaimed)
+  } else if not upheld.has(key) {
+    found.push(:refused)
+  }
+
+  found
+}
+
+// The register usually spells a name just as the lot does, which saves making their keys.
 fn names_match(a: Str, b: Str) -> Bool { a == b or match_key(a) == match_key(b) }
 
 // ## The rule in the ticket's terms, for the proofs
 
-// The lot makes no claim, or one that stands.
+// The lot makes no claim, or one that stands and that its own label in the register bears out.
 pub spec fn Judge.accepts(self, lot: Lot) -> Bool {
   opaque
 
-  not lot.is_claimed_pure or stands(@rules, @register, @upheld, lot)
+  not lot.is_claimed_pure
+    or (stands(@rules, @register, @upheld, lot) and is_as_registered(@register, @upheld, lot))
 }
 
 // The lot claims purity, and both its own record and its parents support that.
@@ -149,11 +183,28 @@ spec fn is_good_parent(register: Register, upheld: Set<Text>, lot: Lot, number: 
     and upheld.has(number_key(number))
 }
 
+spec fn is_as_registered(register: Register, upheld: Set<Text>, lot: Lot) -> Bool {
+  if lot.lineage is some(own) { is_free_or_same(register, upheld, lot, own.number) } else { true }
+}
+
+// No registered lot has this number, or a pure one of the same crop, variety and year does.
+spec fn is_free_or_same(register: Register, upheld: Set<Text>, lot: Lot, number: Number) -> Bool {
+  entry = register.lots.get(number_key(number)) else return true
+  match_key(entry.crop) == match_key(lot.crop)
+    and match_key(entry.variety) == match_key(lot.variety)
+    and entry.year == lot.year
+    and entry.is_claimed_pure
+    and upheld.has(number_key(number))
+}
+
 spec fn has_flaw(register: Register, upheld: Set<Text>, lot: Lot, flaw: Flaw) -> Bool {
   match flaw {
     :pooled_unknown => is_pooled_unknown(lot)
     :parent(number, lack) =>
       lot.parents().has(number) and has_lack(register, upheld, lot, number, lack)
+    :registered(number, conflict) => lot.lineage is some(own)
+      and own.number == number
+      and has_conflict(register, upheld, lot, number, conflict)
   }
 }
 
@@ -175,6 +226,23 @@ spec fn has_lack(
   }
 }
 
+spec fn has_conflict(
+  register: Register,
+  upheld: Set<Text>,
+  lot: Lot,
+  number: Number,
+  conflict: Conflict,
+) -> Bool {
+  entry = register.lots.get(number_key(number)) else return false
+  match conflict {
+    :other_crop(name) => name == entry.crop and match_key(name) != match_key(lot.crop)
+    :other_variety(name) => name == entry.variety and match_key(name) != match_key(lot.variety)
+    :other_year(year) => year == entry.year and year != lot.year
+    :unclaimed => not entry.is_claimed_pure
+    :refused => entry.is_claimed_pure and not upheld.has(number_key(number))
+  }
+}
+
 // ## What must never happen
 
 // However a lot is relabeled, it's only called pure if the register's label of its number, should
@@ -188,6 +256,10 @@ pub proof fn is_never_purer_than_registered(judge: Judge, lot: Lot) {
       and match_key(registered.crop) == match_key(lot.crop)
       and match_key(registered.variety) == match_key(lot.variety)
       and registered.year == lot.year
+  }
+
+  if lot.lineage is some(own) and judge.register.find(own.number) is not none {
+    is_its_own_entry(judge, own.number)
   }
 }
 
@@ -225,8 +297,17 @@ proof fn has_pure_parent(judge: Judge, lot: Lot, number: Number) {
   prove is_good_parent(judge.register, judge.upheld, lot, number)
 
   parent = judge.register.lots[number_key(number)]
-  prove stands(judge.rules, judge.register, judge.upheld, parent)
+  prove judge.upheld.has(number_key(number))
+    == stands(judge.rules, judge.register, judge.upheld, parent)
+  is_its_own_entry(judge, number)
   prove judge.accepts(parent)
+}
+
+// A registered lot is its own label in the register, so it's accepted if its claim stands.
+proof fn is_its_own_entry(judge: Judge, number: Number) {
+  require judge.upheld.has(number_key(number))
+
+  claim if judge.register.find(number) is some(lot) { judge.accepts(lot) }
 }
 
 spec fn is_pure_forebear(judge: Judge, lot: Lot, number: Number) -> Bool {

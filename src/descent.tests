@@ -51,6 +51,23 @@ test "a lot that makes no claim has no flaws" {
   expect flaws_with("Unknown", "gift,wrong,crossed", claim_text: "-") == []
 }
 
+fn flaws_in(text: Str) -> List<Flaw> { judge_of(library).flaws(label.read(text)) }
+
+test "each conflict with the lot's own label in the register is listed, after its parents' lacks" {
+  expect flaws_in("squash|Delicata|2027|WRONG|gift|-|bag|-|pure") == [
+    :parent("gift", :missing),
+    :registered("WRONG", :other_crop("pea")),
+    :registered("WRONG", :other_variety("Alaska")),
+    :registered("WRONG", :other_year(2028)),
+    :registered("WRONG", :unclaimed),
+  ]
+}
+
+test "a lot's spelling, parents, pollen and isolation needn't be as they're registered" {
+  expect flaws_in("squash|Delicata|2020|Alike|-|-|bag|-|pure") == []
+  expect flaws_in("squash|Delicata|2027|good|alike|+=|cage|5m|pure") == []
+}
+
 // ## Against a model
 
 // Most lots are sound, so that long lines of pure descent come up.
@@ -121,5 +138,18 @@ test "a claim stands exactly when the model says so, however the register is ord
     lot = label.read(label_in(family, at, variety))
     has_no_fault = purity.shortfalls(judge.rules, lot).is_empty() and judge.flaws(lot).is_empty()
     expect has_no_fault == (sown.has(:unclaimed) or is_pure_in(family, at, variety))
+  }
+}
+
+test "a clean label stands exactly when its number is free, or is that of the same pure lot" (
+  family: Family,
+  seed: Int,
+) {
+  judge = shuffled_judge(family, "Delicata", seed)
+  for at, sown in family {
+    clean = label.read("squash|Delicata|2026|N{at}|-|-|bag|-|pure")
+    is_same = not (sown.has(:pea) or sown.has(:acorn) or sown.has(:later))
+    expect judge.flaws(clean).is_empty()
+      == (sown.has(:missing) or (is_same and is_pure_in(family, at, "Delicata")))
   }
 }

@@ -2,7 +2,7 @@
 import printf
 import unicode
 import ./convert { Refusal }
-import ./descent { Flaw, Lack }
+import ./descent { Conflict, Flaw, Lack }
 import ./isolation
 import ./lot { Field, Lot }
 import ./purity { Shortfall }
@@ -48,6 +48,8 @@ fn flaw_line(lot: Lot, flaw: Flaw) -> Text {
   match flaw {
     :pooled_unknown => "\n  - the variety is unknown, so its parents needn't be of one variety"
     :parent(number, lack) => "\n  - parent {number} {what_parent_lacks(lot, lack)}"
+    :registered(number, conflict) =>
+      "\n  - lot {number} in the register {what_conflicts(lot, conflict)}"
   }
 }
 
@@ -57,6 +59,16 @@ fn what_parent_lacks(lot: Lot, lack: Lack) -> Text {
     :other_crop(crop) => "is another crop, \"{crop}\""
     :other_variety(variety) => "is another variety, \"{variety}\""
     :later(year) => "was harvested in {year}, after {lot.year}"
+    :unclaimed => "doesn't claim purity"
+    :refused => "claims purity, but that claim is refused"
+  }
+}
+
+fn what_conflicts(lot: Lot, conflict: Conflict) -> Text {
+  match conflict {
+    :other_crop(crop) => "is another crop, \"{crop}\""
+    :other_variety(variety) => "is another variety, \"{variety}\""
+    :other_year(year) => "was harvested in {year}, not {lot.year}"
     :unclaimed => "doesn't claim purity"
     :refused => "claims purity, but that claim is refused"
   }
