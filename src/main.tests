@@ -163,6 +163,29 @@ test "nothing is converted without a good table" with scenarios {
   })
 }
 
+test "a second table is a bad command line, however it's given" with scenarios {
+  command = each("read", "write", "trace A-3")
+  first = each("-t t.csv", "--table t.csv")
+  second = each("--table lax.csv", "--table=t.csv", "-t lax.csv")
+  with_tool(() => {
+    write_file("lax.csv", "crop,method,min_distance\nsquash,distance,10 m\n")
+    write_file("lots.txt", registered)
+    input = "squash|Delicata|2026|-|distance|20m|pure\n"
+    run = run_command("{command} {first} --register lots.txt {second}", input: input)
+    expect (run.exit_code, run.stdout) == (2, "")
+    expect run.stderr.contains("--table was given twice")
+  })
+}
+
+test "a second register is a bad command line, even if it's the same file" with scenarios {
+  command = each("read", "write", "trace A-3")
+  with_tool(() => {
+    run = run_with_register("{command} --register {each("lots.txt", "labels")}", registered)
+    expect (run.exit_code, run.stdout) == (2, "")
+    expect run.stderr.contains("--register was given twice")
+  })
+}
+
 test "a missing file is named" with scenarios {
   with_tool(() => {
     expect run_command(each("read -t x labels", "read -t t.csv x", "read -t t.csv --register x"))
@@ -1047,6 +1070,13 @@ test "--short changes no complaint, and no lot that's read back" with scenarios 
     expect again == run_command("read -t t.csv", input: full.stdout)
     expect again.exit_code == 0
     expect again.stdout.trim().split_text("\n\n").all(lot => lots.has("{lot}\n"))
+  })
+}
+
+test "--short may be given twice" with scenarios {
+  with_tool(() => {
+    expect run_command("write --short -t t.csv --short records")
+      == CommandResult { stdout: labels.replace("+Delicata", "+=") }
   })
 }
 
