@@ -13,7 +13,8 @@ recorded, and a purity claim that the growing record or the parent lots don't su
 With no FILE, `read` and `write` take standard input, and both look up parent lots in an optional
 `--register FILE`. A lot that's malformed or refused is reported on standard error and left out, and
 the rest are converted. They exit with 0 if every lot was converted, 1 if any wasn't, and 2 for a bad
-table, register, file or command line.
+table, register, file or command line. For every command, giving `--table` (or `-t`) or `--register`
+twice is a bad command line.
 
     $ echo 'squash|Delicata|2026|+Delicata,?Acorn,??|distance|200m|-' |
         tmp/seedlabel read --table examples/isolation.csv

@@ -59,7 +59,7 @@ fn main() -> u8 {
   claim run never called or (result == 0) == run returned 0
   claim run_trace never called or (result == 0) == run_trace returned 0
 
-  command = cli.read<Command>("seedlabel") catch e { return cli.report(e) }
+  command = cli.read<Command>("seedlabel", reject_repeats: true) catch e { return cli.report(e) }
   match command {
     :read(file, options) => run(:labels, :full, file, options.rules, options.register)
     :write(file, options) => {
