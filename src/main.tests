@@ -657,6 +657,25 @@ test "a refusal says what each parent lacks" with scenarios {
   })
 }
 
+test "pooled lots of the variety ? aren't pure" with scenarios {
+  register = """
+    squash|?|2026|a|-|-|distance|800m|pure
+    squash|?|2026|b|-|-|distance|800m|pure
+
+    """
+
+  stderr = """
+    stdin:1: purity claim refused for squash "?", 2027
+      - the variety is unknown, so its parents needn't be of one variety
+
+    """
+
+  with_tool(() => {
+    expect run_with_register("read", register, "squash|?|2027|c|a,b|-|distance|800m|pure\n")
+      == CommandResult { exit_code: 1, stderr }
+  })
+}
+
 test "nothing is converted if a lot in the register is its own ancestor" with scenarios {
   register = """
     squash|Delicata|2026|a|b|-|hand pollination|-|pure
@@ -783,6 +802,33 @@ test "a trace goes back a generation at a time, and shows each lot once" with sc
     for lines in [register, register.lines().reversed().join("\n")] {
       expect run_with_register("trace a27", lines) == CommandResult { stdout }
     }
+  })
+}
+
+test "a trace refuses a pooled lot of a doubtful variety, and what descends from it"
+    with scenarios {
+  register = """
+    squash|Delicata?|2025|a|-|-|hand pollination|-|pure
+    squash|Delicata?|2025|b|-|-|hand pollination|-|pure
+    squash|Delicata?|2026|c|a,b|-|distance|800m|pure
+    squash|Delicata?|2026|d|a|-|distance|800m|pure
+    squash|Delicata?|2027|e|c|-|distance|800m|pure
+    squash|Delicata?|2028|f|e,d|-|none|-|-
+
+    """
+
+  stdout = """
+    f: Delicata? squash, 2028; parents: e, d; pollen: none recorded; purity: not claimed
+    e: Delicata? squash, 2027; parents: c; pollen: none recorded; purity: refused
+    d: Delicata? squash, 2026; parents: a; pollen: none recorded; purity: upheld
+    c: Delicata? squash, 2026; parents: a, b; pollen: none recorded; purity: refused
+    a: Delicata? squash, 2025; parents: none recorded; pollen: none recorded; purity: upheld
+    b: Delicata? squash, 2025; parents: none recorded; pollen: none recorded; purity: upheld
+
+    """
+
+  with_tool(() => {
+    expect run_with_register("trace f", register) == CommandResult { stdout }
   })
 }
 
