@@ -117,7 +117,8 @@ pub fn is_pure_in(family: Family, at: Int, variety: Str) -> Bool {
   sown = family[at]
   parents = parents_in(family, at)
   if sown.has(:unclaimed) or sown.has(:unbagged) or sown.has(:doubtful) { return false }
-  if variety == "Unknown" and not sown.has(:acorn) and parents.size > 1 { return false }
+  is_doubted = variety == "Unknown" or variety.contains("?")
+  if is_doubted and not sown.has(:acorn) and parents.size > 1 { return false }
   parents.all(n => {
     parent = family[n]
     not parent.has(:missing)
@@ -151,5 +152,25 @@ test "a clean label stands exactly when its number is free, or is that of the sa
     is_same = not (sown.has(:pea) or sown.has(:acorn) or sown.has(:later))
     expect judge.flaws(clean).is_empty()
       == (sown.has(:missing) or (is_same and is_pure_in(family, at, "Delicata")))
+  }
+}
+
+// Any three of these make a name. Only the plain ? is a doubt.
+const name_parts: List<Text> = ["?", "(?)", "Delicata", "Unknown variety", "聖護院", "？", "¿", "x"]
+
+test "a doubt anywhere in a variety's name stops pooling, and nothing else" (
+  family: Family,
+  parts: [u8; 3],
+  seed: Int,
+) {
+  variety = parts.map(n => copy name_parts[n % name_parts.size]).join(each("", " ", "\u{200b}"))
+  judge = shuffled_judge(family, variety, seed)
+  for at, sown in family {
+    is_pure = is_pure_in(family, at, variety)
+    expect judge.upholds("n{at}") == (is_pure and not sown.has(:missing))
+
+    lot = label.read(label_in(family, at, variety))
+    has_no_fault = purity.shortfalls(judge.rules, lot).is_empty() and judge.flaws(lot).is_empty()
+    expect has_no_fault == (is_pure or sown.has(:unclaimed))
   }
 }
