@@ -121,8 +121,10 @@ that's its own ancestor spoils it, and then nothing is printed.
 
 A purity claim also needs each parent to be in the register, to have the same crop and variety, to
 have been harvested in the same year or earlier, and to make a claim that stands by these same rules.
-A lot whose variety matches "unknown" can't be pure with two or more parents. A claim needs no
-recorded parents, and a lot with no claim converts whatever its parents are.
+A lot can't be pure with two or more parents if its variety matches "unknown", or has a plain `?`
+anywhere in it, as "Delicata?" does. Other words and marks, such as "Unknown variety" or `？`, are
+ordinary names, so lots with those can be pooled and still be called pure. A claim needs no recorded
+parents, and a lot with no claim converts whatever its parents are.
 
     $ echo 'squash|Delicata|2028|28-1|27-1|-|hand pollination|-|pure' |
         tmp/seedlabel read --table examples/isolation.csv --register examples/register.txt

@@ -85,8 +85,8 @@ fn descent_flaws(register: Register, upheld: Set<Text>, lot: Lot) -> List<Flaw> 
 
   var found = List<Flaw>()
 
-  // Two lots that nobody can name needn't be of one variety.
-  if lot.parents().size >= 2 and match_key(lot.variety) == "unknown" { found.push(:pooled_unknown) }
+  // Two lots that nobody can name for sure needn't be of one variety.
+  if lot.parents().size >= 2 and is_doubtful(lot.variety) { found.push(:pooled_unknown) }
   for at, number in lot.parents() {
     invariant every flaw in found { flaw is not :registered(_, _) }
     invariant found.has(:pooled_unknown) == is_pooled_unknown(lot)
@@ -102,6 +102,8 @@ fn descent_flaws(register: Register, upheld: Set<Text>, lot: Lot) -> List<Flaw> 
 
   found
 }
+
+fn is_doubtful(variety: Str) -> Bool { variety.has('?') or match_key(variety) == "unknown" }
 
 fn lacks_of(register: Register, upheld: Set<Text>, lot: Lot, number: Number) -> List<Lack> {
   claim result.is_empty() == is_good_parent(register, upheld, lot, number)
@@ -171,7 +173,7 @@ spec fn is_well_bred(register: Register, upheld: Set<Text>, lot: Lot) -> Bool {
 }
 
 spec fn is_pooled_unknown(lot: Lot) -> Bool {
-  match_key(lot.variety) == "unknown" and lot.parents().size > 1
+  (lot.variety.has('?') or match_key(lot.variety) == "unknown") and lot.parents().size > 1
 }
 
 spec fn is_good_parent(register: Register, upheld: Set<Text>, lot: Lot, number: Number) -> Bool {
