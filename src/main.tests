@@ -1147,6 +1147,73 @@ test "the help shows the ditto mark and --short" with scenarios {
   })
 }
 
+// ## Pasted spaces
+
+test "a pasted space spoils neither a label's ditto mark nor its distance" with scenarios {
+  input = """
+    squash|Delicata|2026|+=\u{a0},?\u{200b}=|distance|800\u{a0}m|pure
+    squash|Delicata|2026|+＝|none|50\u{202f}ft|-
+
+    """
+
+  stdout = """
+    Crop: squash
+    Variety: Delicata
+    Harvest year: 2026
+    Pollen: known Delicata, possible Delicata
+    Isolation: distance
+    Distance: 800 m
+    Purity: claimed
+
+    Crop: squash
+    Variety: Delicata
+    Harvest year: 2026
+    Pollen: known ＝
+    Isolation: none
+    Distance: 50 ft
+    Purity: not claimed
+
+    """
+
+  with_tool(() => {
+    expect run_with_rows("read", squash_rows, input) == CommandResult { stdout }
+  })
+}
+
+test "a pasted space doesn't hide = in a record, or spoil its distance or the table's"
+    with scenarios {
+  input = """
+    Crop: squash
+    Variety: Delicata
+    Harvest year: 2026
+    Pollen: known =\u{a0}
+    Isolation: none
+    Distance: not recorded
+    Purity: not claimed
+
+    Crop: squash
+    Variety: Delicata
+    Harvest year: 2026
+    Pollen: known Delicata
+    Isolation: distance
+    Distance: 800\u{a0}m
+    Purity: claimed
+
+    """
+
+  stdout = "squash|Delicata|2026|+Delicata|distance|800m|pure\n"
+  stderr = """
+    stdin:4: malformed record: a source can't be named "=", which on a label means the lot's own variety (write the name in full)
+      Pollen: known =\u{a0}
+
+    """
+
+  with_tool(() => {
+    expect run_with_rows("write", "squash,distance,800\u{a0}m\n", input)
+      == CommandResult { exit_code: 1, stdout, stderr }
+  })
+}
+
 // ## Whole runs against a model
 
 type Kind = doubtful | pure | unsupported | lost_comma | padded_year
