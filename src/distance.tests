@@ -14,6 +14,24 @@ test "anything else isn't guessed at" {
   expect Distance.read("9223372036854775808m") is none
 }
 
+// Unicode's category Zs, written out.
+fn is_a_space(char: Char) -> Bool {
+  char is ' ' | '\u{a0}' | '\u{1680}' | '\u{2000}'..='\u{200a}' | '\u{202f}' | '\u{205f}'
+    | '\u{3000}'
+}
+
+test "one space of any kind may come before the unit, and nothing else may" {
+  for code in u32(0)..0x1_0000 {
+    char = Char.of(code) else continue
+    if char is '0'..='9' { continue }
+    expect Distance.read("800{char}m") == if is_a_space(char) { meters(800) } else { none }
+    expect Distance.read("25{char}ft") == if is_a_space(char) { feet(25) } else { none }
+    for text in ["8 {char}m", "8{char} m", "8{char}{char}m", "8{char}0m", "{char}8m", "{char}m"] {
+      expect Distance.read(text) is none
+    }
+  }
+}
+
 test "both spellings read back" (distance: Distance) {
   expect Distance.read(distance.compact()) == distance
   expect Distance.read(distance.readable()) == distance
