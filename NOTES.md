@@ -1,9 +1,7 @@
 # Notes
 
 ## Open questions about the spec
-- Should `--short` also shorten a source that matches the variety but is spelled another way, such
-  as "cherokee purple" for "Cherokee Purple"? It doesn't, since `=` would come back in the variety's
-  spelling, against rules 1 and 2.
+None.
 
 ## Rules that must always hold
 1. A pollen source that I recorded as known, possible or unknown stays exactly that, however often
@@ -31,6 +29,8 @@
 15. A label written with `--short` is never longer than the one written without it.
 16. No lot is converted as pure while the register's label of its number makes no claim, or one
     that's refused.
+17. A character that can't be seen, or a space of any kind, beside a ditto mark never changes what a
+    well-formed label says.
 
 ## Other rules that a user would notice
 - To match crops, methods, varieties and sources, in lots and in the table, Unicode's
@@ -59,12 +59,8 @@
 - The ditto mark `=` is held to the same rules as the name that it stands for. So it's malformed if
   the variety matches "unknown" (rule 9), or is one that no source may be called, such as "Sugar+"
   or "Red, possible Blue", which a record couldn't hold as one source (rule 1).
-- A record has no ditto mark. A source that it calls just `=` is malformed, with or without
-  `--short`, since its label would name the lot's own variety instead. The exception is a lot whose
-  variety is itself just `=`, where both mean the same.
-- Only a plain `=`, as typed, is the ditto mark. `＝` is an ordinary name, and so is a `=` with an
-  invisible character or a no-break space beside it.
-- A lot doesn't remember which of its sources were ditto marks. `write` alone decides, by `--short`.
+- A lot doesn't remember which of its sources were ditto marks, or what was beside them. `write`
+  alone decides, by `--short`.
 - A distance keeps its unit and its value, but not leading zeros. One that equals the table's
   minimum is enough.
 - The method `none` has no special meaning. A table may list it, as for a crop that pollinates

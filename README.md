@@ -75,8 +75,12 @@ A malformed label is shown with the first faulty field underlined:
 
 On a label, in the register too, `=` in place of a source's name means the lot's own variety. It needs
 its `+` or `?`, and may come more than once. Records and traces spell it out, as the label's variety
-is spelled. A longer name such as `=A` or `F2=B` is an ordinary one, and `=` means nothing special in
-the other fields.
+is spelled.
+
+Any name that matches `=` is the mark, so a space of any kind or an invisible character beside it
+changes nothing. One that would make a name malformed, such as a change of direction, still does. `＝`
+and a longer name such as `=A` or `F2=B` are ordinary ones, and `=` means nothing special in the other
+fields.
 
 `write` gives names in full, unless you add `--short`:
 
@@ -89,7 +93,7 @@ Only a source that's spelled exactly like the variety is shortened. "cherokee pu
 so that it comes back as you typed it.
 
 The mark is malformed if no source could have the variety's name, as with "Unknown" or "Sugar+". So
-is a record with a source called just `=`, unless that's the variety's name too.
+is a record with a source whose name matches `=`, unless it's spelled exactly like the variety.
 
 ## The table
 
@@ -202,9 +206,9 @@ what goes to standard output, and which lots are complained of, but not what app
 error. They don't rule out a crash, or running out of memory.
 
 Only tested:
-- Which names and numbers are allowed, and which count as the same. Every rule above relies on the
-  program's own test for those. So it's only tested that spaces and invisible characters
-  never decide a claim, or disguise "unknown".
+- Which names and numbers are allowed, which count as the same, and which names are the ditto mark.
+  Every rule above relies on the program's own test for those. So it's only tested that spaces and
+  invisible characters never decide a claim, or disguise "unknown" or `=`.
 - How a list of parents is spaced or says "none", and which heading goes with which field.
 - That every line of the register's file is taken in, that a good register is always accepted, and
   that the same label twice spoils one.

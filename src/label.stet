@@ -8,7 +8,7 @@
 // as in "+=", which stands for the lot's own variety.
 import ./distance { Distance, compact_text, spells, spells_itself }
 import ./lineage { Lineage, listing, lists, lists_itself, lists_just_one, write_parents }
-import ./lot { BadField, Field, Lot, Name, Source, SourceName, ditto }
+import ./lot { BadField, Field, Lot, Name, Source, SourceName, ditto, is_ditto }
 import ./separated {
   is_in_a_part, is_not_trimmed_off, is_item, is_line, joins_into_item, joins_no_longer,
   offset_after, parts_around, splits_back, survives_trim, trim_keeps_parts,
@@ -123,7 +123,12 @@ fn write_name(name: Str, variety: Str, style: Style) -> Str {
 }
 
 fn read_name(text: Str, variety: Name) -> SourceName {
-  if text != ditto { return lot.read_source_name(text) }
+  if text != ditto {
+    // What's malformed in a name is malformed beside the mark too, though matching passes over it.
+    name = lot.read_source_name(text)
+    if not is_ditto(name) { return name }
+  }
+
   lot.read_source_name(variety) catch BadField(_) { fail BadDitto {} }
 }
 
@@ -194,7 +199,17 @@ spec fn says_source(text: [u8], source: Source, variety: Name) -> Bool {
 }
 
 spec fn says_name(text: [u8], name: SourceName, variety: Name) -> Bool {
-  if text == "=" { name == variety } else { text == name }
+  if says_ditto(text) { name == variety } else { text == name }
+}
+
+spec fn says_ditto(text: [u8]) -> Bool {
+  opaque
+
+  claim if result {
+    text != "" and text != "-" and not text.has('?') and not text.has('+')
+  }
+
+  text == "=" or any typed: SourceName { typed == text and is_ditto(typed) }
 }
 
 spec fn says_distance(text: [u8], distance: Distance?) -> Bool {
@@ -292,7 +307,7 @@ proof fn source_needs_its_doubt(before: [u8], after: [u8], source: Source, varie
     :known(_) => { prove false }  // It has no "?" to lose.
     :possible(name) => {
       prove at == 0
-      prove worn == name or worn == "="
+      prove worn == whole[1..].trim()
     }
     :unknown => { prove worn == "?" }
   }
@@ -316,6 +331,11 @@ pub proof fn never_merges(
   prove first[1..].trim() != ""
 
   survives_trim(first[1..], gap, second, 1)
+
+  // The second source's mark is inside what would be the name.
+  name = (first[1..] + gap + second).trim()
+  prove name[offset_after(first[1..], gap)] == second[0]
+  prove name.has('+') or name.has('?')
 }
 
 // ## The program's own spelling, for the proofs
@@ -396,7 +416,7 @@ proof fn splits_into_sources(lot: Lot, style: Style) {
 }
 
 proof fn source_says_itself(source: Source, variety: Name, style: Style) {
-  require if source is :known(name) | :possible(name) and name == "=" { variety == "=" }
+  require if source is :known(name) | :possible(name) and is_ditto(name) { name == variety }
 
   claim says_source(source_text(source, variety, style), source, variety)
 }

@@ -124,7 +124,7 @@ test "a ditto mark needs its + or ?" {
 }
 
 test "a longer name, or one that only looks like the mark, is an ordinary name" {
-  name = each("=A", "F2=B", "==", "= =", "＝", "=\u{200b}", "\u{a0}=")
+  name = each("=A", "F2=B", "==", "= =", "＝", "＝\u{a0}", "=\u{200b}=", "=\u{338}")
   label = "squash|Delicata|2026|+{name},?{name}|bag|-|-"
   expect write(read(label)) == label
 }

@@ -25,10 +25,16 @@ pub type Source = known(SourceName) | possible(SourceName) | unknown
 // On a label, this stands in a source's name for the lot's own variety.
 pub const ditto = "="
 
+// Whether this name matches the mark, which is when nothing else in it can be seen.
+pub fn is_ditto(name: SourceName) -> Bool {
+  name == ditto or unicode.trim_where(name, char => not is_visible(char)) == ditto
+}
+
 // Whether a source has a name that a label would take for the lot's variety, though it isn't.
 pub fn has_false_ditto(pollen: [Source], variety: Str) -> Bool {
-  variety != ditto
-    and pollen.any(source => source is :known(name) | :possible(name) and name == ditto)
+  pollen.any(source => {
+    source is :known(name) | :possible(name) and name != variety and is_ditto(name)
+  })
 }
 
 pub type Year = Int where 1000 <= it <= 9999

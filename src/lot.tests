@@ -116,3 +116,15 @@ test "no spelling of unknown is a source's name" (letters: [(Bool, u8); 7], ends
   expect read_source_name(name) fails NamedUnknown {}
   expect read_name(name, :variety) == name
 }
+
+test "a name is the ditto mark exactly when it matches =" {
+  // These planes have all of Unicode's signs, spaces and invisible characters.
+  plane = each(0, 1, 14)
+  for code in plane * 0x1_0000..(plane + 1) * 0x1_0000 {
+    char = Char.of(u32(code)) else continue
+    for text in ["{char}", "={char}", "{char}="] {
+      name = SourceName.of(text) else continue
+      expect is_ditto(name) == (match_key(name) == match_key("="))
+    }
+  }
+}

@@ -23,7 +23,7 @@ import ./separated {
 // `at` is a line's position in the record, from 0.
 pub type BadLayout = unknown_heading(at: Size) | repeated(at: Size, field: Field) | missing(Field)
 
-// A source is called "=", which its label would turn into the lot's own variety.
+// A source's name matches "=", which its label would turn into the lot's own variety.
 pub data NamedDitto {}
 
 pub fn write(lot: Lot) -> List<Text> {

@@ -1,4 +1,5 @@
 import random
+import ./label
 
 const doubtful: List<Text> = [
   "Crop: squash",
@@ -105,6 +106,18 @@ test "a source may be called = only if the variety is too" {
 
   lines[1] = "Variety: ="
   expect write(read(lines)) == lines
+}
+
+test "a source that matches = has to be spelled just like the variety, and then comes back" {
+  spellings = ["=", "=\u{a0}", "\u{200b}=", "=\u{200b}"]
+  (variety, source) = (each(spellings), each(spellings))
+  var lines = with_line(3, "Pollen: unknown, {each("known", "possible")} {source}")
+  lines[1] = "Variety: {variety}"
+  if source == variety {
+    expect write(label.read(label.write(read(lines), each(label.Style.all)))) == lines
+  } else {
+    expect read(lines) fails NamedDitto {}
+  }
 }
 
 test "a record that loses a comma is malformed" {
