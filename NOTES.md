@@ -66,9 +66,11 @@ None.
 - The method `none` has no special meaning. A table may list it, as for a crop that pollinates
   itself.
 - A harvest year is four digits, from 1000 to 9999, and isn't compared with today's date.
-- Plain spaces and tabs around fields and sources are ignored, and aren't written back. A distance
-  has at most one space before its unit. A record's lines may come in any order, with headings in
-  any case. Its own words, such as `possible`, are in lower case.
+- Plain spaces and tabs around fields and sources are ignored, and aren't written back. A record's
+  lines may come in any order, with headings in any case. Its own words, such as `possible`, are in
+  lower case.
+- Other kinds of space are only allowed in a name, beside a ditto mark and before a distance's unit.
+  One that comes before a source's `+` or `?`, or after the unit, is malformed.
 - A record with a missing, repeated or unrecognized line is malformed.
 - Labels have no length limit and no check character, so that they can be written by hand. A typo
   that leaves a label well formed goes unnoticed.

@@ -52,6 +52,10 @@ capitals. A lot can't name itself as a parent, or one parent twice. Two parents 
 between them, as in `26-126-2`, are read as one number. That only shows as a parent that's not in the
 register, and not at all if some lot does have that number.
 
+A distance may have one space before its unit, on a label, in a record or in the table. It may be of
+any kind (Unicode's category Zs), such as a no-break space, but not a tab. A distance is always
+written back as `800m` on a label, and as `800 m` with a plain space in a record.
+
 A name can't be blank, or contain `|` or control characters. A source's name can't contain `,`, `;`,
 `?`, `+`, another keyboard's form of those such as `？`, `known` or `possible` either, so that a lost
 comma or a misplaced doubt is noticed (NOTES.md has the exceptions). It can't be just `-`, or a
