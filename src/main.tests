@@ -163,6 +163,30 @@ test "nothing is converted without a good table" with scenarios {
   })
 }
 
+test "a spreadsheet's empty rows don't spoil the table" with scenarios {
+  rows = ",,\r\ncrop,method,min_distance\r\nsquash,distance,800 m\r\n,,\r\n\"\",\"\",\"\"\r\n"
+    + "tomato,bag,any\r\n , , \r\n"
+
+  input = """
+    tomato|Brandywine|2026|-|bag|-|pure
+    squash|Delicata|2026|-|distance|799m|pure
+
+    """
+
+  stdout = records.split_text("\n\n")[1].replace("2025", "2026")
+  stderr = """
+    stdin:2: purity claim refused for squash "Delicata", 2026
+      - "distance" needs at least 800 m, but the lot had 799 m
+
+    """
+
+  with_tool(() => {
+    write_file("sheet.csv", rows)
+    expect run_command("read -t sheet.csv", input: input)
+      == CommandResult { exit_code: 1, stdout, stderr }
+  })
+}
+
 test "a second table is a bad command line, however it's given" with scenarios {
   command = each("read", "write", "trace A-3")
   first = each("-t t.csv", "--table t.csv")
