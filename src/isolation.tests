@@ -59,3 +59,47 @@ test "a bad row is named by the line that it starts on" {
     problem: :not_csv(:unclosed_quote),
   }
 }
+
+// ## Empty rows
+
+test "a row that's only partly empty, or has other blanks, still spoils the table" {
+  row = each("pea,,", ",bag,", ",,any", "\u{a0},,", ",\u{200b},", ",,\u{c}", "\"\n\",,", ",\"\r\",")
+  expect read_with_header(row) fails BadTable { line: 2, problem: :bad_name }
+}
+
+test "an empty row needs its three cells too" {
+  expect read_with_header(each(" ", ",", ",,,")) fails BadTable {
+    line: 2,
+    problem: :not_csv(:wrong_cell_count),
+  }
+}
+
+const empty_cells: List<Text> = ["", " ", "\t ", `""`, "\" \t\""]
+const some_rows: List<Text> = ["pea,none,any", "squash,distance,800 m", "bean,bag,", "kale,cage"]
+
+type Line = empty([u8; 3]) | filled(u8)
+type Lines = List<Line> where it.size <= 6
+
+fn outcome(lines: [Text]) -> Text {
+  rules = Table.read(lines.map(line => "{line}\n").join("")) catch bad { return "{bad}" }
+  "{rules}"
+}
+
+test "an empty row is just like a blank line, in a good table or a bad one" (
+  lines: Lines,
+  has_header: Bool,
+) {
+  var with_rows = lines.map(line => match line {
+    :empty(cells) => cells.map(n => copy empty_cells[n % empty_cells.size]).join(",")
+    :filled(n) => copy some_rows[n % some_rows.size]
+  })
+
+  var with_blanks = with_rows.map(row => if some_rows.has(row) { copy row } else { "" })
+  if has_header {
+    at = lines.find_where(line => line is :filled(_)) else lines.size
+    with_rows.insert(at, "crop,method,min_distance")
+    with_blanks.insert(at, "crop,method,min_distance")
+  }
+
+  expect outcome(with_rows) == outcome(with_blanks)
+}
