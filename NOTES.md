@@ -31,6 +31,7 @@ None.
     that's refused.
 17. A character that can't be seen, or a space of any kind, beside a ditto mark never changes what a
     well-formed label says.
+18. Adding empty rows to a good table never changes an answer.
 
 ## Other rules that a user would notice
 - To match crops, methods, varieties and sources, in lots and in the table, Unicode's

@@ -109,6 +109,10 @@ use your own.
     squash,distance,800 m
     squash,hand pollination,any
 
+Blank lines and empty rows are passed over, even before the header. An empty row, such as `,,`, has
+three cells with nothing in them but plain spaces and tabs, quoted or not. A row that's only partly
+empty spoils the table.
+
 A purity claim needs a row for the lot's crop and method, at least that row's distance, and no
 pollen source that's unknown or of another variety, however good the isolation. Names match whatever
 their capitals, the kind or number of spaces between their words, and any characters that can't be
@@ -176,9 +180,9 @@ Proved, for every input, table and register:
 - **`--short`.** A short label has `=` for just those sources that are spelled exactly like its
   variety, and never has more bytes than the full one. The same records are converted either way,
   and one that's refused or breaks the notation gets the same complaint.
-- **The table.** A file is accepted exactly when it's CSV with the right header, good rows, and no
-  crop and method twice. A lot's isolation is enough exactly when one of that file's rows says so.
-  Feet and meters are compared exactly.
+- **The table.** A file is accepted exactly when it's CSV that, without its empty rows, has the right
+  header, good rows, and no crop and method twice. A lot's isolation is enough exactly when one of
+  those rows says so. Feet and meters are compared exactly.
 - **Purity.** In both directions, a well-formed lot is refused exactly when it claims purity without
   the support described above, from the table, its own pollen, its parents and its own label in the
   register.

@@ -16,21 +16,37 @@ const columns: List<Text> = ["crop", "method", "min_distance"]
 
 // One bad row spoils the whole table, since it's unclear what its author meant to allow.
 pub fn Table.read(text: Str) -> Table {
-  // A file is accepted exactly when it's well formed. The table has its rows, and no others.
+  // A file is accepted exactly when it's well formed without its empty rows. The table has the rest
+  // of its rows, and no others.
   claim if succeeds {
-    csv.rows(text, ',') returns file and is_well_formed(file) and holds_rows(result, file[1..])
+    csv.rows(text, ',') returns file
+      and is_well_formed(filled_rows(file))
+      and holds_rows(result, filled_rows(file)[1..])
   }
 
-  claim if csv.rows(text, ',') returns file and is_well_formed(file) { succeeds }
+  claim if csv.rows(text, ',') returns file and is_well_formed(filled_rows(file)) { succeeds }
 
   file = csv.rows(text, ',') catch e { fail BadTable { line: e.line, problem: :not_csv(e.kind) } }
-  if file.is_empty() or file[0].map(name => name.trim().lower_ascii()) != columns {
+  rows = filled_rows(file)
+  if rows.is_empty() { fail BadTable { line: 1, problem: :bad_header } }
+  if rows[0].map(name => name.trim().lower_ascii()) != columns {
     fail BadTable { line: line_of_row(text, 0), problem: :bad_header }
   }
 
-  table_of(file[1..]) catch BadRow(bad) {
+  table_of(rows[1..]) catch BadRow(bad) {
     fail BadTable { line: line_of_row(text, bad.at + 1), problem: bad.problem }
   }
+}
+
+fn filled_rows(file: [List<Text>]) -> List<List<Text>> {
+  claim result == file.filter(row => is_filled(row))
+
+  file.filter(row => not is_empty_row(row))
+}
+
+// A spreadsheet saves a row with nothing in it as ",,".
+fn is_empty_row(row: [Text]) -> Bool {
+  row.size == columns.size and row.all(cell => cell.bytes.all(byte => byte is ' ' | '\t'))
 }
 
 data BadRow { at: Size, problem: Problem }
@@ -49,11 +65,14 @@ fn table_of(rows: [List<Text>]) -> Table {
   rules
 }
 
-// A row's position isn't its line, since blank lines are skipped and a cell may span lines.
+// A row's position isn't its line, since blank lines and empty rows are skipped, and a cell may
+// span lines.
 fn line_of_row(text: Str, at: Int) -> Size {
-  var reader = csv.reader(text, ',')
-  for _ in 0..=at {
-    _ = reader.next() catch _ { panic("this text has been read before") }
+  var reader = csv.reader(text, ','), rows_read = 0
+  while rows_read <= at {
+    has_row = reader.next() catch _ { panic("this text has been read before") }
+    if not has_row { panic("this text has that many rows") }
+    if not is_empty_row(reader.row) { rows_read += 1 }
   }
 
   reader.line
@@ -104,6 +123,12 @@ fn read_minimum(text: Str) -> Minimum {
 }
 
 // ## The user's file, for the proofs
+
+spec fn is_filled(row: [Text]) -> Bool {
+  row.size != 3 or any cell in row {
+    any byte in cell.bytes { byte != ' ' and byte != '\t' }
+  }
+}
 
 pub spec fn is_well_formed(file: [List<Text>]) -> Bool {
   file.size > 0 and is_header(file[0]) and are_good_rows(file[1..])
