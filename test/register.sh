@@ -45,6 +45,13 @@ for width in 1 10; do
   test "$(grep -c 'pollen: possible Acorn;' out)" = 1
 done
 
+# No lot of a doubtful line becomes pure by dropping its parents and its pollen.
+generations 1 '?Acorn' > lots
+generations 100000 - > relabeled
+run 1 read relabeled
+test ! -s out
+test "$(grep -c 'in the register claims purity, but that claim is refused$' err)" = 100000
+
 # One lot pools all of the others.
 generations 100000 - > lots
 awk 'BEGIN {

@@ -61,6 +61,12 @@ sed 's/=/Table Queen/g' dittos | cmp dittos.full -
 "$PROGRAM" trace --table table.csv --register dittos n99999 > out
 test "$(grep -c 'known Table Queen, possible TABLE QUEEN, possible Table Queen; purity: upheld$' out)" = 100000
 
+# Nothing changes with a no-break space at each mark and distance, or with 200,000 empty rows.
+awk '{ gsub(/=/, "=\302\240"); sub(/800m/, "800\302\240m"); print }' dittos > pasted
+awk '{ for (i = 0; i < 100000; i++) print ",,"; print }' table.csv > sheet.csv
+"$PROGRAM" read --table sheet.csv --register pasted pasted > pasted.records
+cmp dittos.records pasted.records
+
 # Output that's lost is reported.
 if [ -w /dev/full ]; then
   code=0
