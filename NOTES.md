@@ -70,8 +70,8 @@ None.
 - Plain spaces and tabs around fields and sources are ignored, and aren't written back. A record's
   lines may come in any order, with headings in any case. Its own words, such as `possible`, are in
   lower case.
-- Other kinds of space are only allowed in a name, beside a ditto mark and before a distance's unit.
-  One that comes before a source's `+` or `?`, or after the unit, is malformed.
+- A no-break space, or another that isn't ASCII, is only allowed in a name, beside a ditto mark and
+  before a distance's unit. One before a source's `+` or `?`, or after the unit, is malformed.
 - A record with a missing, repeated or unrecognized line is malformed.
 - Labels have no length limit and no check character, so that they can be written by hand. A typo
   that leaves a label well formed goes unnoticed.
@@ -85,8 +85,8 @@ None.
   then the claim. They spell the number as the refused lot does. A refused label that's converted
   just as it's registered gets the line about its registered claim too.
 - A refusal spells a parent's number as the refused lot does. It says that a parent's own claim is
-  refused, and not why: a trace shows where the trouble began. The line about an "unknown" variety
-  with several parents comes after the lot's own reasons, and before its parents'.
+  refused, and not why: a trace shows where the trouble began. The line about an "unknown" or `?`
+  variety with several parents comes after the lot's own reasons, and before its parents'.
 - Just one fault of a register is reported: the first malformed label or repeated number, or else a
   lot that's its own ancestor. A label without a number has to be well formed too, and the same label
   twice counts as two lots with one number. A bad table is reported before a bad register.

@@ -82,9 +82,8 @@ its `+` or `?`, and may come more than once. Records and traces spell it out, as
 is spelled.
 
 Any name that matches `=` is the mark, so a space of any kind or an invisible character beside it
-changes nothing. One that would make a name malformed, such as a change of direction, still does. `＝`
-and a longer name such as `=A` or `F2=B` are ordinary ones, and `=` means nothing special in the other
-fields.
+changes nothing, unless it would make any name malformed, as a change of direction does. `＝`, `=A`
+and `F2=B` are ordinary names, and `=` means nothing special in the other fields.
 
 `write` gives names in full, unless you add `--short`:
 
