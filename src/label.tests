@@ -1,4 +1,4 @@
-import unicode
+import ./blanks { blank_chars }
 
 const doubtful = "squash|Delicata|2026|+Delicata,?Acorn,??|distance|200m|-"
 const numbered = "squash|Delicata|2027|27-b|26-2,A26|?Acorn,??|bag|-|-"
@@ -129,21 +129,6 @@ test "a longer name, or one that only looks like the mark, is an ordinary name" 
   expect write(read(label)) == label
 }
 
-// Every kind of space, and every character that can't be seen.
-fn blank_chars() -> List<Char> {
-  var chars = List<Char>()
-  for property in ["White_Space", "Default_Ignorable_Code_Point"] {
-    ranges = unicode.property_ranges(property) else panic("Unicode has this property")
-    for range in ranges.chunks(2) {
-      for code in range[0]..=range[1] {
-        chars.push(Char.of(u32(code)) else panic("these ranges have no surrogates"))
-      }
-    }
-  }
-
-  chars
-}
-
 // It's none if the label is malformed.
 fn pollen_named(name: Str) -> List<Source>? {
   squash = read("squash|Delicata|2026|+{name},?{name}|bag|-|-") catch _ { return none }
@@ -152,7 +137,7 @@ fn pollen_named(name: Str) -> List<Source>? {
 
 test "no blank changes a ditto mark, unless it would make any name malformed" {
   own: List<Source> = [:known("Delicata"), :possible("Delicata")]
-  for blank in blank_chars() {
+  for blank in blank_chars {
     for name in ["={blank}", "{blank}=", "\u{a0}{blank} = {blank}\u{200b}"] {
       is_allowed = pollen_named(name.replace("=", "A")) is not none
       expect pollen_named(name) == if is_allowed { own } else { none }

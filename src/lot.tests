@@ -1,3 +1,5 @@
+import ./blanks { blank_chars }
+
 test "names may have accents, punctuation and any script" {
   name = each("Rouge Vif d'Étampes", "squash, winter", "Hopi/Navajo #2", "Brandywine?", "聖護院")
   expect read_name(name, :variety) == name
@@ -10,15 +12,10 @@ test "a name can't be blank, split a label or disturb a terminal" {
 }
 
 test "a name has to have something that can be seen" {
-  property = each("White_Space", "Default_Ignorable_Code_Point")
-  ranges = unicode.property_ranges(property) else panic("Unicode has this property")
-  for range in ranges.chunks(2) {
-    for code in range[0]..=range[1] {
-      unseen = Char.of(u32(code)) else panic("these ranges have no surrogates")
-      for name in ["{unseen}", "{unseen} \u{a0}{unseen}"] {
-        expect read_name(name, :variety) fails BadField { field: :variety }
-        expect read_source_name(name) fails BadField { field: :pollen }
-      }
+  for blank in blank_chars {
+    for name in ["{blank}", "{blank} \u{a0}{blank}"] {
+      expect read_name(name, :variety) fails BadField { field: :variety }
+      expect read_source_name(name) fails BadField { field: :pollen }
     }
   }
 }

@@ -1,5 +1,5 @@
 import random
-import unicode
+import ./blanks { space_runs, unseen_runs }
 import ./label
 
 const table_text = """
@@ -95,25 +95,12 @@ test "a claim stands exactly when a row of the file supports it" (rows: Rows, gr
 
 // ## Names that look alike
 
-// The characters with this Unicode property that a name may hold, in runs of neighbors.
-fn runs_of(property: Str) -> List<List<Char>> {
-  ranges = unicode.property_ranges(property) else panic("Unicode has this property")
-  var runs = List<List<Char>>()
-  for range in ranges.chunks(2) {
-    var run = List<Char>()
-    for code in range[0]..=range[1] {
-      char = Char.of(u32(code)) else panic("these ranges have no surrogates")
-      if not char.is_unsafe_to_print() { run.push(char) }
-    }
-
-    if not run.is_empty() { runs.push(run) }
-  }
-
-  runs
+fn allowed_in_names(runs: [List<Char>]) -> List<List<Char>> {
+  runs.map(run => run.filter(char => not char.is_unsafe_to_print())).filter(run => run.size > 0)
 }
 
-const spaces = runs_of("White_Space")
-const unseen = runs_of("Default_Ignorable_Code_Point")
+const spaces = allowed_in_names(space_runs)
+const unseen = allowed_in_names(unseen_runs)
 
 test "every kind of space is a space, and every invisible character is nothing" {
   for space in spaces.flatten() {
