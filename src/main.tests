@@ -33,6 +33,26 @@ fn with_tool(scene: fn()) {
   scenarios.run(main, autostart: false, files: files.map(x => (x.0, x.1.bytes)), scene)
 }
 
+const squash_rows = "squash,distance,800 m\nsquash,hand pollination,any\n"
+const tomato_rows = "tomato,bag,any\ntomato,distance,50 ft\n"
+
+// Runs a command with these rows as its table, in rows.csv, and with any register in lots.txt.
+fn run_tool(
+  command: Str,
+  input: Str = "",
+  rows: Str = squash_rows,
+  register: Str? = none,
+) -> CommandResult {
+  write_file("rows.csv", "crop,method,min_distance\n{rows}")
+  var arguments = "{command} -t rows.csv"
+  if register is some(text) {
+    write_file("lots.txt", text)
+    arguments.add(" --register lots.txt")
+  }
+
+  run_command(arguments, input: input)
+}
+
 test "labels become records and records become labels" with scenarios {
   with_tool(() => {
     expect run_command("read --table t.csv labels") == CommandResult { stdout: records }
@@ -204,7 +224,7 @@ test "a second table is a bad command line, however it's given" with scenarios {
 test "a second register is a bad command line, even if it's the same file" with scenarios {
   command = each("read", "write", "trace A-3")
   with_tool(() => {
-    run = run_with_register("{command} --register {each("lots.txt", "labels")}", registered)
+    run = run_tool("{command} --register {each("lots.txt", "labels")}", register: registered)
     expect (run.exit_code, run.stdout) == (2, "")
     expect run.stderr.contains("--register was given twice")
   })
@@ -226,13 +246,6 @@ test "a reader that goes away ends the tool with 141" with scenarios {
 }
 
 // ## Names that look alike
-
-const squash_rows = "squash,distance,800 m\nsquash,hand pollination,any\n"
-
-fn run_with_rows(command: Str, rows: Str, input: Str) -> CommandResult {
-  write_file("rows.csv", "crop,method,min_distance\n{rows}")
-  run_command("{command} -t rows.csv", input: input)
-}
 
 test "a label's claim isn't refused for a difference that can't be seen" with scenarios {
   input = """
@@ -261,8 +274,8 @@ test "a label's claim isn't refused for a difference that can't be seen" with sc
     """
 
   with_tool(() => {
-    expect run_with_rows("read", squash_rows, input) == CommandResult { stdout }
-    expect run_with_rows("write", squash_rows, stdout) == CommandResult { stdout: input }
+    expect run_tool("read", input) == CommandResult { stdout }
+    expect run_tool("write", stdout) == CommandResult { stdout: input }
   })
 }
 
@@ -281,7 +294,7 @@ test "a record is held to the row that looks like its crop and method" with scen
   far_enough = too_close.replace("799", "800").replace("winter", "winter \u{200b}")
   with_tool(() => {
     row = "Winter\u{a0}Squash,dis\u{ad}tance,800 m\n"
-    expect run_with_rows("write", row, "{too_close}\n{far_enough}") == CommandResult {
+    expect run_tool("write", "{too_close}\n{far_enough}", row) == CommandResult {
       exit_code: 1,
       stdout: "winter \u{200b} squash|Delicata|2026|-|distance|800m|pure\n",
       stderr: "stdin:1: purity claim refused for winter squash \"Delicata\", 2026\n"
@@ -306,18 +319,17 @@ test "words that are run together are another name" with scenarios {
     """
 
   with_tool(() => {
-    expect run_with_rows("read", squash_rows, input) == CommandResult { exit_code: 1, stderr }
+    expect run_tool("read", input) == CommandResult { exit_code: 1, stderr }
   })
 }
 
 test "two rows that look alike spoil the table" with scenarios {
   with_tool(() => {
     rows = "{squash_rows}squash,hand\u{a0}pollination,100 m\n"
-    expect run_with_rows("read", rows, "squash|Delicata|2026|-|distance|800m|pure\n")
-      == CommandResult {
-        exit_code: 2,
-        stderr: "rows.csv:4: malformed table: an earlier row has the same crop and method\n",
-      }
+    expect run_tool("read", "squash|Delicata|2026|-|distance|800m|pure\n", rows) == CommandResult {
+      exit_code: 2,
+      stderr: "rows.csv:4: malformed table: an earlier row has the same crop and method\n",
+    }
   })
 }
 
@@ -360,8 +372,7 @@ test "a label's source can't be named Unknown, with or without a claim" with sce
     """
 
   with_tool(() => {
-    expect run_with_rows("read", squash_rows, input)
-      == CommandResult { exit_code: 1, stdout, stderr }
+    expect run_tool("read", input) == CommandResult { exit_code: 1, stdout, stderr }
   })
 }
 
@@ -386,7 +397,7 @@ test "a record's source can't be named unknown, though its variety can" with sce
     """
 
   with_tool(() => {
-    expect run_with_rows("write", squash_rows, input) == CommandResult {
+    expect run_tool("write", input) == CommandResult {
       exit_code: 1,
       stdout: "squash|Unknown|2026|-|distance|800m|pure\n",
       stderr: "stdin:4: malformed record: {how_to_say_unknown}\n  Pollen: known unknown\n",
@@ -415,7 +426,7 @@ test "a label that would be more certain without one of its ? is malformed" with
     """
 
   with_tool(() => {
-    run = run_with_rows("read", squash_rows, input)
+    run = run_tool("read", input)
     expect (run.exit_code, run.stdout) == (1, stdout)
     for line in 1..=3 {
       expect run.stderr.contains("stdin:{line}: malformed label: Pollen should")
@@ -436,7 +447,7 @@ test "such a label is never written from a record" with scenarios {
     """)
 
   with_tool(() => {
-    run = run_with_rows("write", squash_rows, input.join("\n"))
+    run = run_tool("write", input.join("\n"))
     expect (run.exit_code, run.stdout) == (1, "squash|Delicata|2026|+Acorn (maybe)|none|-|-\n")
     for line in [4, 12] {
       expect run.stderr.contains("stdin:{line}: malformed record: Pollen should")
@@ -473,7 +484,7 @@ test "a number or a list of parents that breaks the notation is malformed" with 
     """
 
   with_tool(() => {
-    run = run_with_rows("read", squash_rows, input)
+    run = run_tool("read", input)
     expect (run.exit_code, run.stdout) == (1, stdout)
     expect run.stderr.contains("stdin:1: malformed label: it has 8 fields")
     expect run.stderr.contains("stdin:2: malformed label: Lot should")
@@ -484,11 +495,6 @@ test "a number or a list of parents that breaks the notation is malformed" with 
 }
 
 // ## The register
-
-fn run_with_register(command: Str, register: Str, input: Str = "") -> CommandResult {
-  write_file("lots.txt", register)
-  run_with_rows("{command} --register lots.txt", squash_rows, input)
-}
 
 const library = """
   squash|Delicata|2026|26-1|25-1|-|hand pollination|-|pure
@@ -548,8 +554,7 @@ test "a parent is never looked up among the lots that are being converted" with 
     """
 
   with_tool(() => {
-    expect run_with_rows("read", squash_rows, input)
-      == CommandResult { exit_code: 1, stdout, stderr }
+    expect run_tool("read", input) == CommandResult { exit_code: 1, stdout, stderr }
   })
 }
 
@@ -610,7 +615,7 @@ test "a record's claim is refused for a doubt two generations back" with scenari
     """
 
   with_tool(() => {
-    expect run_with_register("write", library, input)
+    expect run_tool("write", input, register: library)
       == CommandResult { exit_code: 1, stdout, stderr }
   })
 }
@@ -676,7 +681,7 @@ test "a refusal says what each parent lacks" with scenarios {
     """
 
   with_tool(() => {
-    expect run_with_register("read", register, input)
+    expect run_tool("read", input, register: register)
       == CommandResult { exit_code: 1, stdout, stderr }
   })
 }
@@ -695,7 +700,7 @@ test "pooled lots of the variety ? aren't pure" with scenarios {
     """
 
   with_tool(() => {
-    expect run_with_register("read", register, "squash|?|2027|c|a,b|-|distance|800m|pure\n")
+    expect run_tool("read", "squash|?|2027|c|a,b|-|distance|800m|pure\n", register: register)
       == CommandResult { exit_code: 1, stderr }
   })
 }
@@ -709,7 +714,7 @@ test "nothing is converted if a lot in the register is its own ancestor" with sc
     """
 
   with_tool(() => {
-    expect run_with_register("read", register, "squash|Delicata|2027|-|hand pollination|-|pure\n")
+    expect run_tool("read", "squash|Delicata|2027|-|hand pollination|-|pure\n", register: register)
       == CommandResult {
         exit_code: 2,
         stderr: "lots.txt:1: bad register: lot a is its own ancestor\n",
@@ -721,7 +726,7 @@ test "a register from Windows is read" with scenarios {
   input = "squash|Delicata|2027|27-1|26-2|-|hand pollination|-|pure\n"
   with_tool(() => {
     register = "\u{feff}{library.trim().replace("\n", "\r\n")}"
-    run = run_with_register("read", register, input)
+    run = run_tool("read", input, register: register)
     expect (run.exit_code, run.stderr) == (0, "")
   })
 }
@@ -777,7 +782,7 @@ test "a lot that the register doubts can't be relabeled as pure" with scenarios 
     """
 
   with_tool(() => {
-    expect run_with_register("read", registered, input)
+    expect run_tool("read", input, register: registered)
       == CommandResult { exit_code: 1, stdout, stderr }
   })
 }
@@ -802,8 +807,7 @@ test "a record can't be relabeled with the number of another pure lot" with scen
     """
 
   with_tool(() => {
-    write_file("lots.txt", registered)
-    expect run_with_rows("write --register lots.txt", squash_rows + tomato_rows, input.join("\n"))
+    expect run_tool("write", input.join("\n"), squash_rows + tomato_rows, registered)
       == CommandResult { exit_code: 1, stdout, stderr }
   })
 }
@@ -824,7 +828,7 @@ test "a trace goes back a generation at a time, and shows each lot once" with sc
 
   with_tool(() => {
     for lines in [register, register.lines().reversed().join("\n")] {
-      expect run_with_register("trace a27", lines) == CommandResult { stdout }
+      expect run_tool("trace a27", register: lines) == CommandResult { stdout }
     }
   })
 }
@@ -852,7 +856,7 @@ test "a trace refuses a pooled lot of a doubtful variety, and what descends from
     """
 
   with_tool(() => {
-    expect run_with_register("trace f", register) == CommandResult { stdout }
+    expect run_tool("trace f", register: register) == CommandResult { stdout }
   })
 }
 
@@ -873,20 +877,20 @@ test "a missing ancestor is shown as it's first met" with scenarios {
     """
 
   with_tool(() => {
-    expect run_with_register("trace 27-1", register) == CommandResult { exit_code: 1, stdout }
+    expect run_tool("trace 27-1", register: register) == CommandResult { exit_code: 1, stdout }
   })
 }
 
 test "the lot that's asked for may be missing, and may have spaces around it" with scenarios {
   with_tool(() => {
-    expect run_with_register("trace {each("Gift", "' Gift '")}", library)
+    expect run_tool("trace {each("Gift", "' Gift '")}", register: library)
       == CommandResult { exit_code: 1, stdout: "Gift: not in the register\n" }
   })
 }
 
 test "a trace needs a register and a well-formed number" with scenarios {
   with_tool(() => {
-    run = run_with_register("trace {each("", "''", "-7", "26_1", "26-1,26-2", "'26 1'")}", library)
+    run = run_tool("trace {each("", "''", "-7", "26_1", "26-1,26-2", "'26 1'")}", register: library)
     expect (run.exit_code, run.stdout) == (2, "")
     expect run_command("trace -t t.csv 26-1").exit_code == 2
   })
@@ -901,7 +905,7 @@ test "nothing is traced if two lots in the register have one number" with scenar
     """
 
   with_tool(() => {
-    expect run_with_register("trace 25-1", register) == CommandResult {
+    expect run_tool("trace 25-1", register: register) == CommandResult {
       exit_code: 2,
       stderr: "lots.txt:3: bad register: lot B26 has the same number as the lot on line 2\n",
     }
@@ -909,8 +913,6 @@ test "nothing is traced if two lots in the register have one number" with scenar
 }
 
 // ## The ditto mark
-
-const tomato_rows = "tomato,bag,any\ntomato,distance,50 ft\n"
 
 test "a record spells out a label's ditto marks" with scenarios {
   input = """
@@ -939,7 +941,7 @@ test "a record spells out a label's ditto marks" with scenarios {
     """
 
   with_tool(() => {
-    expect run_with_rows("read", tomato_rows, input) == CommandResult { stdout }
+    expect run_tool("read", input, tomato_rows) == CommandResult { stdout }
   })
 }
 
@@ -962,7 +964,7 @@ test "= is a ditto mark only as the whole of a source's name" with scenarios {
     """
 
   with_tool(() => {
-    run = run_with_rows("read", tomato_rows, input)
+    run = run_tool("read", input, tomato_rows)
     expect (run.exit_code, run.stdout) == (1, stdout)
     expect run.stderr.starts_with("stdin:1: malformed label: Pollen should")
   })
@@ -977,7 +979,7 @@ test "a ditto mark doesn't excuse another variety" with scenarios {
 
   with_tool(() => {
     input = "tomato|Cherokee Purple|2026|+=,?Brandywine|bag|-|pure\n"
-    expect run_with_rows("read", tomato_rows, input) == CommandResult { exit_code: 1, stderr }
+    expect run_tool("read", input, tomato_rows) == CommandResult { exit_code: 1, stderr }
   })
 }
 
@@ -997,8 +999,7 @@ test "a trace spells out the register's ditto marks" with scenarios {
     """
 
   with_tool(() => {
-    write_file("lots.txt", tomato_register)
-    expect run_with_rows("trace 26-1 --register lots.txt", tomato_rows, "")
+    expect run_tool("trace 26-1", rows: tomato_rows, register: tomato_register)
       == CommandResult { stdout }
   })
 }
@@ -1016,9 +1017,9 @@ test "a ditto mark for a name that's ruled out is pointed out, in a register too
   label = "tomato|{variety}|2026|+=|bag|-|pure"
   message = "1: malformed label: {reason}\n  {label}\n{" ".repeat(22)}^^\n"
   with_tool(() => {
-    expect run_with_rows("read", tomato_rows, label)
+    expect run_tool("read", label, tomato_rows)
       == CommandResult { exit_code: 1, stderr: "stdin:{message}" }
-    expect run_with_register("trace 7", label)
+    expect run_tool("trace 7", register: label)
       == CommandResult { exit_code: 2, stderr: "lots.txt:{message}" }
   })
 }
@@ -1079,8 +1080,8 @@ test "the lot's own variety is a ditto mark with --short, and in full without" w
     """
 
   with_tool(() => {
-    expect run_with_rows("write --short", tomato_rows, input) == CommandResult { stdout: short }
-    expect run_with_rows("write", tomato_rows, input) == CommandResult { stdout: full }
+    expect run_tool("write --short", input, tomato_rows) == CommandResult { stdout: short }
+    expect run_tool("write", input, tomato_rows) == CommandResult { stdout: full }
   })
 }
 
@@ -1099,8 +1100,7 @@ test "a short label is judged by its parents" with scenarios {
     """)
 
   with_tool(() => {
-    write_file("lots.txt", tomato_register)
-    expect run_with_rows("write --register lots.txt --short", tomato_rows, input.join("\n"))
+    expect run_tool("write --short", input.join("\n"), tomato_rows, tomato_register)
       == CommandResult {
         exit_code: 1,
         stdout: "tomato|Cherokee Purple|2026|26-2|25-1|+=|bag|-|pure\n",
@@ -1153,11 +1153,7 @@ test "--short may be given twice" with scenarios {
 test "only write takes --short" with scenarios {
   with_tool(() => {
     command = each("read", "trace 26-1 --register labels")
-    run = run_with_rows(
-      "{command} --short",
-      tomato_rows,
-      "tomato|Cherokee Purple|2026|+=|bag|-|-\n",
-    )
+    run = run_tool("{command} --short", "tomato|Cherokee Purple|2026|+=|bag|-|-\n", tomato_rows)
     expect (run.exit_code, run.stdout) == (2, "")
     expect run.stderr.contains("--short")
   })
@@ -1199,9 +1195,7 @@ test "a pasted space spoils neither a label's ditto mark nor its distance" with 
 
     """
 
-  with_tool(() => {
-    expect run_with_rows("read", squash_rows, input) == CommandResult { stdout }
-  })
+  with_tool(() => { expect run_tool("read", input) == CommandResult { stdout } })
 }
 
 test "a pasted space doesn't hide = in a record, or spoil its distance or the table's"
@@ -1233,7 +1227,7 @@ test "a pasted space doesn't hide = in a record, or spoil its distance or the ta
     """
 
   with_tool(() => {
-    expect run_with_rows("write", "squash,distance,800\u{a0}m\n", input)
+    expect run_tool("write", input, "squash,distance,800\u{a0}m\n")
       == CommandResult { exit_code: 1, stdout, stderr }
   })
 }
