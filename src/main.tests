@@ -53,6 +53,23 @@ fn run_tool(
   run_command(arguments, input: input)
 }
 
+// The record of a pure, hand-pollinated squash, apart from the lines that are given.
+fn record_of(
+  crop: Str = "squash",
+  variety: Str = "Delicata",
+  year: Int = 2026,
+  number: Str? = none,
+  parents: Str = "none recorded",
+  pollen: Str = "none recorded",
+  method: Str = "hand pollination",
+  distance: Str = "not recorded",
+  purity: Str = "claimed",
+) -> Text {
+  lineage: Text = if number is some(own) { "Lot: {own}\nParents: {parents}\n" } else { "" }
+  "Crop: {crop}\nVariety: {variety}\nHarvest year: {year}\n{lineage}"
+    + "Pollen: {pollen}\nIsolation: {method}\nDistance: {distance}\nPurity: {purity}\n"
+}
+
 test "labels become records and records become labels" with scenarios {
   with_tool(() => {
     expect run_command("read --table t.csv labels") == CommandResult { stdout: records }
@@ -254,24 +271,16 @@ test "a label's claim isn't refused for a difference that can't be seen" with sc
 
     """
 
-  stdout = """
-    Crop: squash
-    Variety: Delicata
-    Harvest year: 2026
-    Pollen: none recorded
-    Isolation: hand\u{a0}pollination
-    Distance: not recorded
-    Purity: claimed
-
-    Crop: squash\u{200b}
-    Variety: Blue Hubbard
-    Harvest year: 2026
-    Pollen: known Blue\u{a0}Hubbard, possible blue  hub\u{ad}bard
-    Isolation: distance
-    Distance: 800 m
-    Purity: claimed
-
-    """
+  stdout = [
+    record_of(method: "hand\u{a0}pollination"),
+    record_of(
+      crop: "squash\u{200b}",
+      variety: "Blue Hubbard",
+      pollen: "known Blue\u{a0}Hubbard, possible blue  hub\u{ad}bard",
+      method: "distance",
+      distance: "800 m",
+    ),
+  ].join("\n")
 
   with_tool(() => {
     expect run_tool("read", input) == CommandResult { stdout }
@@ -280,16 +289,7 @@ test "a label's claim isn't refused for a difference that can't be seen" with sc
 }
 
 test "a record is held to the row that looks like its crop and method" with scenarios {
-  too_close = """
-    Crop: winter squash
-    Variety: Delicata
-    Harvest year: 2026
-    Pollen: none recorded
-    Isolation: distance
-    Distance: 799 m
-    Purity: claimed
-
-    """
+  too_close = record_of(crop: "winter squash", method: "distance", distance: "799 m")
 
   far_enough = too_close.replace("799", "800").replace("winter", "winter \u{200b}")
   with_tool(() => {
@@ -347,16 +347,12 @@ test "a label's source can't be named Unknown, with or without a claim" with sce
 
     """
 
-  stdout = """
-    Crop: squash
-    Variety: Unknown
-    Harvest year: 2026
-    Pollen: unknown, possible Unknown Red
-    Isolation: none
-    Distance: not recorded
-    Purity: not claimed
-
-    """
+  stdout = record_of(
+    variety: "Unknown",
+    pollen: "unknown, possible Unknown Red",
+    method: "none",
+    purity: "not claimed",
+  )
 
   stderr = """
     stdin:1: malformed label: {how_to_say_unknown}
@@ -377,24 +373,10 @@ test "a label's source can't be named Unknown, with or without a claim" with sce
 }
 
 test "a record's source can't be named unknown, though its variety can" with scenarios {
-  input = """
-    Crop: squash
-    Variety: Delicata
-    Harvest year: 2026
-    Pollen: known unknown
-    Isolation: none
-    Distance: not recorded
-    Purity: not claimed
-
-    Crop: squash
-    Variety: Unknown
-    Harvest year: 2026
-    Pollen: none recorded
-    Isolation: distance
-    Distance: 800 m
-    Purity: claimed
-
-    """
+  input = [
+    record_of(pollen: "known unknown", method: "none", purity: "not claimed"),
+    record_of(variety: "Unknown", method: "distance", distance: "800 m"),
+  ].join("\n")
 
   with_tool(() => {
     expect run_tool("write", input) == CommandResult {
@@ -414,16 +396,7 @@ test "a label that would be more certain without one of its ? is malformed" with
 
     """
 
-  stdout = """
-    Crop: squash
-    Variety: Delicata
-    Harvest year: 2026
-    Pollen: possible -7, known Well-Known
-    Isolation: none
-    Distance: not recorded
-    Purity: not claimed
-
-    """
+  stdout = record_of(pollen: "possible -7, known Well-Known", method: "none", purity: "not claimed")
 
   with_tool(() => {
     run = run_tool("read", input)
@@ -435,16 +408,9 @@ test "a label that would be more certain without one of its ? is malformed" with
 }
 
 test "such a label is never written from a record" with scenarios {
-  input = ["possible +Acorn", "known -", "known Acorn (maybe)"].map(pollen => """
-    Crop: squash
-    Variety: Delicata
-    Harvest year: 2026
-    Pollen: {pollen}
-    Isolation: none
-    Distance: not recorded
-    Purity: not claimed
-
-    """)
+  input = ["possible +Acorn", "known -", "known Acorn (maybe)"].map(
+    pollen => record_of(pollen: pollen, method: "none", purity: "not claimed")
+  )
 
   with_tool(() => {
     run = run_tool("write", input.join("\n"))
@@ -470,18 +436,7 @@ test "a number or a list of parents that breaks the notation is malformed" with 
 
     """
 
-  stdout = """
-    Crop: squash
-    Variety: Delicata
-    Harvest year: 2027
-    Lot: 7
-    Parents: 07
-    Pollen: none recorded
-    Isolation: hand pollination
-    Distance: not recorded
-    Purity: not claimed
-
-    """
+  stdout = record_of(year: 2027, number: "7", parents: "07", purity: "not claimed")
 
   with_tool(() => {
     run = run_tool("read", input)
@@ -516,36 +471,17 @@ test "a parent is never looked up among the lots that are being converted" with 
 
     """
 
-  stdout = """
-    Crop: squash
-    Variety: Delicata
-    Harvest year: 2026
-    Lot: 26-1
-    Parents: none recorded
-    Pollen: none recorded
-    Isolation: hand pollination
-    Distance: not recorded
-    Purity: claimed
-
-    Crop: squash
-    Variety: Delicata
-    Harvest year: 2027
-    Lot: 027-b
-    Parents: 26-2, a26
-    Pollen: possible Acorn, unknown
-    Isolation: hand pollination
-    Distance: not recorded
-    Purity: not claimed
-
-    Crop: squash
-    Variety: Delicata
-    Harvest year: 2027
-    Pollen: none recorded
-    Isolation: hand pollination
-    Distance: not recorded
-    Purity: claimed
-
-    """
+  stdout = [
+    record_of(number: "26-1"),
+    record_of(
+      year: 2027,
+      number: "027-b",
+      parents: "26-2, a26",
+      pollen: "possible Acorn, unknown",
+      purity: "not claimed",
+    ),
+    record_of(year: 2027),
+  ].join("\n")
 
   stderr = """
     stdin:2: purity claim refused for squash "Delicata", 2027
@@ -559,47 +495,12 @@ test "a parent is never looked up among the lots that are being converted" with 
 }
 
 test "a record's claim is refused for a doubt two generations back" with scenarios {
-  input = """
-    Crop: squash
-    Variety: Delicata
-    Harvest year: 2027
-    Lot: 27-1
-    Parents: 26-2, 26-1
-    Pollen: none recorded
-    Isolation: hand pollination
-    Distance: not recorded
-    Purity: claimed
-
-    Crop: squash
-    Variety: Delicata
-    Harvest year: 2027
-    Lot: 27-2
-    Parents: b26, 26-2
-    Pollen: none recorded
-    Isolation: hand pollination
-    Distance: not recorded
-    Purity: claimed
-
-    Crop: squash
-    Variety: Delicata
-    Harvest year: 2027
-    Lot: 27-3
-    Parents: 26-1
-    Pollen: none recorded
-    Isolation: hand pollination
-    Distance: not recorded
-    Purity: not claimed
-
-    Crop: squash
-    Variety: Delicata
-    Harvest year: 2027
-    Lot: 27-4
-    Pollen: none recorded
-    Isolation: hand pollination
-    Distance: not recorded
-    Purity: claimed
-
-    """
+  input = [
+    record_of(year: 2027, number: "27-1", parents: "26-2, 26-1"),
+    record_of(year: 2027, number: "27-2", parents: "b26, 26-2"),
+    record_of(year: 2027, number: "27-3", parents: "26-1", purity: "not claimed"),
+    record_of(year: 2027, number: "27-4").replace("Parents: none recorded\n", ""),
+  ].join("\n")
 
   stdout = """
     squash|Delicata|2027|27-2|b26,26-2|-|hand pollination|-|pure
@@ -643,28 +544,10 @@ test "a refusal says what each parent lacks" with scenarios {
 
     """
 
-  stdout = """
-    Crop: squash
-    Variety: Delicata
-    Harvest year: 2027
-    Lot: 27-5
-    Parents: spring
-    Pollen: none recorded
-    Isolation: hand pollination
-    Distance: not recorded
-    Purity: claimed
-
-    Crop: squash
-    Variety: Unknown
-    Harvest year: 2027
-    Lot: u4
-    Parents: u1
-    Pollen: none recorded
-    Isolation: hand pollination
-    Distance: not recorded
-    Purity: claimed
-
-    """
+  stdout = [
+    record_of(year: 2027, number: "27-5", parents: "spring"),
+    record_of(variety: "Unknown", year: 2027, number: "u4", parents: "u1"),
+  ].join("\n")
 
   stderr = """
     stdin:1: purity claim refused for squash "Delicata", 2027
@@ -740,29 +623,6 @@ const registered = """
 
   """
 
-// The record of a lot with no parents and no distance, which claims purity.
-fn pure_record(
-  number: Str,
-  crop: Str = "squash",
-  variety: Str = "Delicata",
-  year: Int = 2026,
-  pollen: Str = "none recorded",
-  method: Str = "hand pollination",
-) -> Text {
-  """
-    Crop: {crop}
-    Variety: {variety}
-    Harvest year: {year}
-    Lot: {number}
-    Parents: none recorded
-    Pollen: {pollen}
-    Isolation: {method}
-    Distance: not recorded
-    Purity: claimed
-
-    """
-}
-
 test "a lot that the register doubts can't be relabeled as pure" with scenarios {
   input = """
     squash|Delicata|2026|26-1|-|-|hand pollination|-|pure
@@ -772,7 +632,7 @@ test "a lot that the register doubts can't be relabeled as pure" with scenarios 
 
     """
 
-  stdout = "{pure_record("26-1").replace("claimed", "not claimed")}\n{pure_record("26-9")}"
+  stdout = [record_of(number: "26-1", purity: "not claimed"), record_of(number: "26-9")].join("\n")
   stderr = """
     stdin:1: purity claim refused for squash "Delicata", 2026
       - lot 26-1 in the register doesn't claim purity
@@ -789,10 +649,10 @@ test "a lot that the register doubts can't be relabeled as pure" with scenarios 
 
 test "a record can't be relabeled with the number of another pure lot" with scenarios {
   input = [
-    pure_record("a-3", variety: "Acorn"),
-    pure_record("a-3", year: 2027),
-    pure_record("a-3", crop: "tomato", method: "bag"),
-    pure_record("a-3", variety: "DELICATA", pollen: "known Delicata"),
+    record_of(variety: "Acorn", number: "a-3"),
+    record_of(year: 2027, number: "a-3"),
+    record_of(crop: "tomato", number: "a-3", method: "bag"),
+    record_of(variety: "DELICATA", number: "a-3", pollen: "known Delicata"),
   ]
 
   stdout = "squash|DELICATA|2026|a-3|-|+Delicata|hand pollination|-|pure\n"
@@ -914,6 +774,11 @@ test "nothing is traced if two lots in the register have one number" with scenar
 
 // ## The ditto mark
 
+// The record of a Cherokee Purple tomato that makes no claim.
+fn purple_record(pollen: Str, method: Str = "bag") -> Text {
+  record_of("tomato", "Cherokee Purple", pollen: pollen, method: method, purity: "not claimed")
+}
+
 test "a record spells out a label's ditto marks" with scenarios {
   input = """
     tomato|Cherokee Purple|2026|+=,?Brandywine,??|bag|-|-
@@ -921,24 +786,16 @@ test "a record spells out a label's ditto marks" with scenarios {
 
     """
 
-  stdout = """
-    Crop: tomato
-    Variety: Cherokee Purple
-    Harvest year: 2026
-    Pollen: known Cherokee Purple, possible Brandywine, unknown
-    Isolation: bag
-    Distance: not recorded
-    Purity: not claimed
-
-    Crop: tomato
-    Variety: Green Zebra
-    Harvest year: 2026
-    Pollen: possible Green Zebra, known Green Zebra
-    Isolation: distance
-    Distance: 50 ft
-    Purity: claimed
-
-    """
+  stdout = [
+    purple_record("known Cherokee Purple, possible Brandywine, unknown"),
+    record_of(
+      crop: "tomato",
+      variety: "Green Zebra",
+      pollen: "possible Green Zebra, known Green Zebra",
+      method: "distance",
+      distance: "50 ft",
+    ),
+  ].join("\n")
 
   with_tool(() => {
     expect run_tool("read", input, tomato_rows) == CommandResult { stdout }
@@ -952,16 +809,7 @@ test "= is a ditto mark only as the whole of a source's name" with scenarios {
 
     """
 
-  stdout = """
-    Crop: tomato
-    Variety: Cherokee Purple
-    Harvest year: 2026
-    Pollen: known =A, possible F2=B
-    Isolation: =
-    Distance: not recorded
-    Purity: not claimed
-
-    """
+  stdout = purple_record("known =A, possible F2=B", method: "=")
 
   with_tool(() => {
     run = run_tool("read", input, tomato_rows)
@@ -1038,32 +886,17 @@ test "a record's source can't be named =" with scenarios {
 }
 
 test "the lot's own variety is a ditto mark with --short, and in full without" with scenarios {
-  input = """
-    Crop: tomato
-    Variety: Cherokee Purple
-    Harvest year: 2026
-    Pollen: known Cherokee Purple, possible Brandywine, possible Cherokee Purple, unknown
-    Isolation: bag
-    Distance: not recorded
-    Purity: not claimed
-
-    Crop: tomato
-    Variety: Brandywine
-    Harvest year: 2026
-    Pollen: possible Brandywine
-    Isolation: distance
-    Distance: 60 ft
-    Purity: claimed
-
-    Crop: tomato
-    Variety: Cherokee Purple
-    Harvest year: 2026
-    Pollen: none recorded
-    Isolation: bag
-    Distance: not recorded
-    Purity: not claimed
-
-    """
+  input = [
+    purple_record("known Cherokee Purple, possible Brandywine, possible Cherokee Purple, unknown"),
+    record_of(
+      crop: "tomato",
+      variety: "Brandywine",
+      pollen: "possible Brandywine",
+      method: "distance",
+      distance: "60 ft",
+    ),
+    purple_record("none recorded"),
+  ].join("\n")
 
   short = """
     tomato|Cherokee Purple|2026|+=,?Brandywine,?=,??|bag|-|-
@@ -1086,18 +919,16 @@ test "the lot's own variety is a ditto mark with --short, and in full without" w
 }
 
 test "a short label is judged by its parents" with scenarios {
-  input = [("26-2", "25-1"), ("26-3", "25-2")].map(((number, parent)) => """
-    Crop: tomato
-    Variety: Cherokee Purple
-    Harvest year: 2026
-    Lot: {number}
-    Parents: {parent}
-    Pollen: known Cherokee Purple
-    Isolation: bag
-    Distance: not recorded
-    Purity: claimed
-
-    """)
+  input = [("26-2", "25-1"), ("26-3", "25-2")].map(
+    ((number, parent)) => record_of(
+      crop: "tomato",
+      variety: "Cherokee Purple",
+      number: number,
+      parents: parent,
+      pollen: "known Cherokee Purple",
+      method: "bag",
+    )
+  )
 
   with_tool(() => {
     expect run_tool("write --short", input.join("\n"), tomato_rows, tomato_register)
@@ -1116,16 +947,15 @@ test "--short changes no complaint, and no lot that's read back" with scenarios 
   for variety in names {
     for source in names {
       for purity in ["claimed", "not claimed"] {
-        lots.push("""
-          Crop: tomato
-          Variety: {variety}
-          Harvest year: 2026
-          Pollen: known {source}, possible {source}
-          Isolation: bag
-          Distance: not recorded
-          Purity: {purity}
-
-          """)
+        lots.push(
+          record_of(
+            crop: "tomato",
+            variety: variety,
+            pollen: "known {source}, possible {source}",
+            method: "bag",
+            purity: purity,
+          )
+        )
       }
     }
   }
@@ -1176,48 +1006,20 @@ test "a pasted space spoils neither a label's ditto mark nor its distance" with 
 
     """
 
-  stdout = """
-    Crop: squash
-    Variety: Delicata
-    Harvest year: 2026
-    Pollen: known Delicata, possible Delicata
-    Isolation: distance
-    Distance: 800 m
-    Purity: claimed
-
-    Crop: squash
-    Variety: Delicata
-    Harvest year: 2026
-    Pollen: known ＝
-    Isolation: none
-    Distance: 50 ft
-    Purity: not claimed
-
-    """
+  stdout = [
+    record_of(pollen: "known Delicata, possible Delicata", method: "distance", distance: "800 m"),
+    record_of(pollen: "known ＝", method: "none", distance: "50 ft", purity: "not claimed"),
+  ].join("\n")
 
   with_tool(() => { expect run_tool("read", input) == CommandResult { stdout } })
 }
 
 test "a pasted space doesn't hide = in a record, or spoil its distance or the table's"
     with scenarios {
-  input = """
-    Crop: squash
-    Variety: Delicata
-    Harvest year: 2026
-    Pollen: known =\u{a0}
-    Isolation: none
-    Distance: not recorded
-    Purity: not claimed
-
-    Crop: squash
-    Variety: Delicata
-    Harvest year: 2026
-    Pollen: known Delicata
-    Isolation: distance
-    Distance: 800\u{a0}m
-    Purity: claimed
-
-    """
+  input = [
+    record_of(pollen: "known =\u{a0}", method: "none", purity: "not claimed"),
+    record_of(pollen: "known Delicata", method: "distance", distance: "800\u{a0}m"),
+  ].join("\n")
 
   stdout = "squash|Delicata|2026|+Delicata|distance|800m|pure\n"
   stderr = """
