@@ -19,6 +19,25 @@ test "files from Windows are read, with or without a last newline" with scenario
   })
 }
 
+test "a handwritten record may have its own order, spacing and capitals" with scenarios {
+  input = """
+    \u{feff}PURITY: not claimed
+    parents: 26-2 ,A26
+    Distance: 0200 m
+    Pollen: unknown, possible Acorn, known Acorn, unknown
+    crop: squash
+    Isolation: distance
+    Lot: 27-b
+    harvest YEAR : 2027
+    Variety: No. 5: striped
+    """
+
+  stdout = "squash|No. 5: striped|2027|27-b|26-2,A26|??,?Acorn,+Acorn,??|distance|200m|-\n"
+  with_tool(() => {
+    expect run_tool("write", input.replace("\n", "\r\n")) == CommandResult { stdout }
+  })
+}
+
 test "a refused claim prints nothing for its lot, and the rest go on" with scenarios {
   reason = """
     purity claim refused for squash "Delicata", 2026
@@ -97,6 +116,31 @@ test "a malformed record is pointed out" with scenarios {
   with_tool(() => {
     expect run_command("write -t t.csv", input: records.replace(from, to))
       == CommandResult { exit_code: 1, stdout: "{labels.lines()[0]}\n", stderr: "stdin:{stderr}\n" }
+  })
+}
+
+test "a faulty line is found after a record's number and parents" with scenarios {
+  input = [
+    record_of("tomato", "Roma", pollen: "unknown", method: "bag", purity: "not claimed"),
+    record_of(
+      year: 2027,
+      number: "27-1",
+      parents: "26-1",
+      method: "distance",
+      distance: "1.5 km",
+      purity: "not claimed",
+    ),
+  ].join("\n")
+
+  stderr = """
+    stdin:16: malformed record: Distance should be "not recorded" or a whole number of m or ft, such as 800 m
+      Distance: 1.5 km
+
+    """
+
+  with_tool(() => {
+    expect run_tool("write", input)
+      == CommandResult { exit_code: 1, stdout: "tomato|Roma|2026|??|bag|-|-\n", stderr }
   })
 }
 

@@ -104,6 +104,26 @@ test "a ditto mark for a name that's ruled out is pointed out, in a register too
   })
 }
 
+test "a variety that no source may be called is only malformed with a ditto mark" with scenarios {
+  input = """
+    tomato|Unknown|2026|+=|bag|-|pure
+    tomato|Sugar+|2026|?=|bag|-|-
+    tomato|Roma?|2026|+=|bag|-|-
+    tomato|Sugar+|2026|??|bag|-|-
+
+    """
+
+  stdout = record_of("tomato", "Sugar+", pollen: "unknown", method: "bag", purity: "not claimed")
+  with_tool(() => {
+    run = run_tool("read", input, tomato_rows)
+    expect (run.exit_code, run.stdout) == (1, stdout)
+    expect run.stderr.starts_with("stdin:1: malformed label: {how_to_say_unknown}")
+    for line in 2..=3 {
+      expect run.stderr.contains("stdin:{line}: malformed label: = stands for")
+    }
+  })
+}
+
 test "a pasted space spoils neither a label's ditto mark nor its distance" with scenarios {
   input = """
     squash|Delicata|2026|+=\u{a0},?\u{200b}=|distance|800\u{a0}m|pure

@@ -2,6 +2,13 @@
 import server/scenarios { CommandResult }
 import /src/main { library, record_of, registered, run_tool, squash_rows, tomato_rows, with_tool }
 
+// 25-1 is pure, and its child grew a meter too close.
+const near_miss = """
+  squash|Delicata|2025|25-1|-|-|hand pollination|-|pure
+  squash|Delicata|2026|26-1|25-1|+=|distance|799m|pure
+
+  """
+
 // ## The register's file
 
 test "a register from Windows is read" with scenarios {
@@ -43,6 +50,20 @@ test "nothing is traced if two lots in the register have one number" with scenar
       exit_code: 2,
       stderr: "lots.txt:3: bad register: lot B26 has the same number as the lot on line 2\n",
     }
+  })
+}
+
+test "a malformed label stops a trace, even if it has no number" with scenarios {
+  stdout =
+    "25-1: Delicata squash, 2025; parents: none recorded; pollen: none recorded; purity: upheld\n"
+  with_tool(() => {
+    expect run_tool("trace 25-1", register: near_miss) == CommandResult { stdout }
+    expect run_tool("trace Gift", register: near_miss)
+      == CommandResult { exit_code: 1, stdout: "Gift: not in the register\n" }
+
+    run = run_tool("trace 25-1", register: near_miss + "tomato|Sugar+|2026|+=|bag|-|-\n")
+    expect (run.exit_code, run.stdout) == (2, "")
+    expect run.stderr.starts_with("lots.txt:3: malformed label: = stands for")
   })
 }
 
@@ -221,6 +242,30 @@ test "a record can't be relabeled with the number of another pure lot" with scen
 
   with_tool(() => {
     expect run_tool("write", input.join("\n"), squash_rows + tomato_rows, registered)
+      == CommandResult { exit_code: 1, stdout, stderr }
+  })
+}
+
+test "a parent may be of another year, but a lot's own label may not" with scenarios {
+  input = """
+    squash|Delicata|2026|26-2|25-1|-|hand pollination|-|pure
+    squash|Delicata|2024|25-1|-|-|hand pollination|-|pure
+    squash|Delicata|2026|26-1|25-1|+=|distance|799m|pure
+
+    """
+
+  stdout = record_of(number: "26-2", parents: "25-1")
+  stderr = """
+    stdin:2: purity claim refused for squash "Delicata", 2024
+      - lot 25-1 in the register was harvested in 2025, not 2024
+    stdin:3: purity claim refused for squash "Delicata", 2026
+      - "distance" needs at least 800 m, but the lot had 799 m
+      - lot 26-1 in the register claims purity, but that claim is refused
+
+    """
+
+  with_tool(() => {
+    expect run_tool("read", input, register: near_miss)
       == CommandResult { exit_code: 1, stdout, stderr }
   })
 }

@@ -1,6 +1,6 @@
 // The user's table of what supports purity.
 import server/scenarios { CommandResult, run_command, write_file }
-import /src/main { record_of, records, run_tool, squash_rows, table_text, with_tool }
+import /src/main { record_of, records, run_tool, squash_rows, table_text, tomato_rows, with_tool }
 
 test "nothing is converted without a good table" with scenarios {
   with_tool(() => {
@@ -60,5 +60,39 @@ test "a record is held to the row that looks like its crop and method" with scen
       stderr: "stdin:1: purity claim refused for winter squash \"Delicata\", 2026\n"
         + "  - \"distance\" needs at least 800 m, but the lot had 799 m\n",
     }
+  })
+}
+
+test "a lot is held to its row's minimum, whichever unit each is in" with scenarios {
+  input = """
+    squash|Delicata|2026|-|distance|2624ft|pure
+    squash|Delicata|2026|-|distance|02625ft|pure
+    tomato|Roma|2026|-|distance|15m|pure
+    tomato|Roma|2026|-|distance|16m|pure
+    squash|Delicata|2026|-|distance|-|pure
+    okra|Burgundy|2026|-|bag|-|pure
+
+    """
+
+  stdout = [
+    record_of(method: "distance", distance: "2625 ft"),
+    record_of("tomato", "Roma", method: "distance", distance: "16 m"),
+  ].join("\n")
+
+  stderr = """
+    stdin:1: purity claim refused for squash "Delicata", 2026
+      - "distance" needs at least 800 m, but the lot had 2624 ft
+    stdin:3: purity claim refused for tomato "Roma", 2026
+      - "distance" needs at least 50 ft, but the lot had 15 m
+    stdin:5: purity claim refused for squash "Delicata", 2026
+      - "distance" needs at least 800 m, but no distance is recorded
+    stdin:6: purity claim refused for okra "Burgundy", 2026
+      - the table doesn't cover the crop "okra"
+
+    """
+
+  with_tool(() => {
+    expect run_tool("read", input, squash_rows + tomato_rows)
+      == CommandResult { exit_code: 1, stdout, stderr }
   })
 }
