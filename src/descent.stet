@@ -6,11 +6,20 @@ import ./purity
 import ./register { Register, holds_lines, same_lots }
 
 // One thing that's wrong with a lot's descent, or with the register's label of its own number.
-pub type Flaw = pooled_unknown | parent(Number, Lack) | registered(Number, Conflict)
+pub type Flaw = pooled_doubtful_variety | lacking(Role, Number, Lack)
 
-pub type Lack = missing | other_crop(Name) | other_variety(Name) | later(Year) | unclaimed | refused
+// Why a label is looked up in the register. Either way, it needs the lot's crop and variety, and a
+// claim that stands. The roles differ only in which years fit, and in whether it may be missing.
+pub type Role = parent | own_label
 
-pub type Conflict = other_crop(Name) | other_variety(Name) | other_year(Year) | unclaimed | refused
+// One way in which that label fails the lot. A name or a year is the registered label's.
+pub type Lack =
+  | missing
+  | other_crop(Name)
+  | other_variety(Name)
+  | wrong_year(Year)
+  | unclaimed
+  | refused
 
 // All that a claim is judged by.
 pub type Judge {
@@ -72,32 +81,35 @@ pub fn Judge.flaws(self, lot: Lot) -> List<Flaw> {
 
   if not lot.is_claimed_pure { return [] }
   own = lot.lineage else return []
-  conflicts = conflicts_of(@register, @upheld, lot, own.number)
+  lacks = lacks_of(@register, @upheld, lot, :own_label, own.number)
   descent_flaws(@register, @upheld, lot)
-    + conflicts.map(conflict => Flaw.registered(own.number, conflict))
+    + lacks.map(lack => Flaw.lacking(:own_label, own.number, lack))
 }
 
 fn descent_flaws(register: Register, upheld: Set<Text>, lot: Lot) -> List<Flaw> {
   claim result.is_empty() == is_well_bred(register, upheld, lot)
   claim every flaw: Flaw {
-    result.has(flaw) == (flaw is not :registered(_, _) and has_flaw(register, upheld, lot, flaw))
+    result.has(flaw)
+      == (flaw is not :lacking(:own_label, _, _) and has_flaw(register, upheld, lot, flaw))
   }
 
   var found = List<Flaw>()
 
   // Two lots that nobody can name for sure needn't be of one variety.
-  if lot.parents().size >= 2 and is_doubtful(lot.variety) { found.push(:pooled_unknown) }
+  if lot.parents().size >= 2 and is_doubtful(lot.variety) { found.push(:pooled_doubtful_variety) }
   for at, number in lot.parents() {
-    invariant every flaw in found { flaw is not :registered(_, _) }
-    invariant found.has(:pooled_unknown) == is_pooled_unknown(lot)
+    invariant every flaw in found { flaw is not :lacking(:own_label, _, _) }
+    invariant found.has(:pooled_doubtful_variety) == pools_doubtful_variety(lot)
     invariant every parent: Number {
       every lack: Lack {
-        found.has(:parent(parent, lack))
-          == (lot.parents()[..at].has(parent) and has_lack(register, upheld, lot, parent, lack))
+        found.has(:lacking(:parent, parent, lack))
+          == (lot.parents()[..at].has(parent)
+            and has_lack(register, upheld, lot, :parent, parent, lack))
       }
     }
 
-    found.append(lacks_of(register, upheld, lot, number).map(lack => Flaw.parent(number, lack)))
+    lacks = lacks_of(register, upheld, lot, :parent, number)
+    found.append(lacks.map(lack => Flaw.lacking(:parent, number, lack)))
   }
 
   found
@@ -105,41 +117,33 @@ fn descent_flaws(register: Register, upheld: Set<Text>, lot: Lot) -> List<Flaw> 
 
 fn is_doubtful(variety: Str) -> Bool { variety.has('?') or match_key(variety) == "unknown" }
 
-fn lacks_of(register: Register, upheld: Set<Text>, lot: Lot, number: Number) -> List<Lack> {
-  claim result.is_empty() == is_good_parent(register, upheld, lot, number)
+fn lacks_of(
+  register: Register,
+  upheld: Set<Text>,
+  lot: Lot,
+  role: Role,
+  number: Number,
+) -> List<Lack> {
+  claim result.is_empty() == bears_out(register, upheld, lot, role, number)
   claim every lack: Lack {
-    result.has(lack) == has_lack(register, upheld, lot, number, lack)
+    result.has(lack) == has_lack(register, upheld, lot, role, number, lack)
   }
 
   key = number_key(number)
-  parent = register.lots.get(key) else return [:missing]
+  entry = register.lots.get(key) else return match role {
+    :parent => [:missing]
+    :own_label => []  // A new lot isn't registered yet.
+  }
+
+  does_year_fit = match role {
+    :parent => entry.year <= lot.year
+    :own_label => entry.year == lot.year
+  }
 
   var found = List<Lack>()
-  if not names_match(parent.crop, lot.crop) { found.push(:other_crop(parent.crop)) }
-  if not names_match(parent.variety, lot.variety) { found.push(:other_variety(parent.variety)) }
-  if parent.year > lot.year { found.push(:later(parent.year)) }
-  if not parent.is_claimed_pure {
-    found.push(:unclaimed)
-  } else if not upheld.has(key) {
-    found.push(:refused)
-  }
-
-  found
-}
-
-fn conflicts_of(register: Register, upheld: Set<Text>, lot: Lot, number: Number) -> List<Conflict> {
-  claim result.is_empty() == is_free_or_same(register, upheld, lot, number)
-  claim every conflict: Conflict {
-    result.has(conflict) == has_conflict(register, upheld, lot, number, conflict)
-  }
-
-  key = number_key(number)
-  entry = register.lots.get(key) else return []
-
-  var found = List<Conflict>()
   if not names_match(entry.crop, lot.crop) { found.push(:other_crop(entry.crop)) }
   if not names_match(entry.variety, lot.variety) { found.push(:other_variety(entry.variety)) }
-  if entry.year != lot.year { found.push(:other_year(entry.year)) }
+  if not does_year_fit { found.push(:wrong_year(entry.year)) }
   if not entry.is_claimed_pure {
     found.push(:unclaimed)
   } else if not upheld.has(key) {
@@ -152,7 +156,7 @@ fn conflicts_of(register: Register, upheld: Set<Text>, lot: Lot, number: Number)
 // The register usually spells a name just as the lot does, which saves making their keys.
 fn names_match(a: Str, b: Str) -> Bool { a == b or match_key(a) == match_key(b) }
 
-// ## The rule in the ticket's terms, for the proofs
+// ## When a claim stands, for the proofs
 
 // The lot makes no claim, or one that stands and that its own label in the register bears out.
 pub spec fn Judge.accepts(self, lot: Lot) -> Bool {
@@ -168,45 +172,47 @@ spec fn stands(rules: Table, register: Register, upheld: Set<Text>, lot: Lot) ->
 }
 
 spec fn is_well_bred(register: Register, upheld: Set<Text>, lot: Lot) -> Bool {
-  not is_pooled_unknown(lot)
-    and every number in lot.parents() { is_good_parent(register, upheld, lot, number) }
+  not pools_doubtful_variety(lot)
+    and every number in lot.parents() { bears_out(register, upheld, lot, :parent, number) }
 }
 
-spec fn is_pooled_unknown(lot: Lot) -> Bool {
+spec fn pools_doubtful_variety(lot: Lot) -> Bool {
   (lot.variety.has('?') or match_key(lot.variety) == "unknown") and lot.parents().size > 1
 }
 
-spec fn is_good_parent(register: Register, upheld: Set<Text>, lot: Lot, number: Number) -> Bool {
-  register.lots.get(number_key(number)) is some(parent)
-    and match_key(parent.crop) == match_key(lot.crop)
-    and match_key(parent.variety) == match_key(lot.variety)
-    and parent.year <= lot.year
-    and parent.is_claimed_pure
-    and upheld.has(number_key(number))
-}
-
 spec fn is_as_registered(register: Register, upheld: Set<Text>, lot: Lot) -> Bool {
-  if lot.lineage is some(own) { is_free_or_same(register, upheld, lot, own.number) } else { true }
+  own = lot.lineage else return true
+  bears_out(register, upheld, lot, :own_label, own.number)
 }
 
-// No registered lot has this number, or a pure one of the same crop, variety and year does.
-spec fn is_free_or_same(register: Register, upheld: Set<Text>, lot: Lot, number: Number) -> Bool {
-  entry = register.lots.get(number_key(number)) else return true
+// What the register says of this number is no bar to the lot's claim.
+spec fn bears_out(
+  register: Register,
+  upheld: Set<Text>,
+  lot: Lot,
+  role: Role,
+  number: Number,
+) -> Bool {
+  entry = register.lots.get(number_key(number)) else return role == :own_label
   match_key(entry.crop) == match_key(lot.crop)
     and match_key(entry.variety) == match_key(lot.variety)
-    and entry.year == lot.year
+    and (entry.year == lot.year or (role == :parent and entry.year < lot.year))
     and entry.is_claimed_pure
     and upheld.has(number_key(number))
 }
 
 spec fn has_flaw(register: Register, upheld: Set<Text>, lot: Lot, flaw: Flaw) -> Bool {
   match flaw {
-    :pooled_unknown => is_pooled_unknown(lot)
-    :parent(number, lack) =>
-      lot.parents().has(number) and has_lack(register, upheld, lot, number, lack)
-    :registered(number, conflict) => lot.lineage is some(own)
-      and own.number == number
-      and has_conflict(register, upheld, lot, number, conflict)
+    :pooled_doubtful_variety => pools_doubtful_variety(lot)
+    :lacking(role, number, lack) =>
+      has_role(lot, role, number) and has_lack(register, upheld, lot, role, number, lack)
+  }
+}
+
+spec fn has_role(lot: Lot, role: Role, number: Number) -> Bool {
+  match role {
+    :parent => lot.parents().has(number)
+    :own_label => lot.lineage is some(own) and own.number == number
   }
 }
 
@@ -214,32 +220,17 @@ spec fn has_lack(
   register: Register,
   upheld: Set<Text>,
   lot: Lot,
+  role: Role,
   number: Number,
   lack: Lack,
 ) -> Bool {
-  parent = register.lots.get(number_key(number)) else return lack is :missing
+  entry = register.lots.get(number_key(number)) else return role == :parent and lack is :missing
   match lack {
     :missing => false
-    :other_crop(name) => name == parent.crop and match_key(name) != match_key(lot.crop)
-    :other_variety(name) => name == parent.variety and match_key(name) != match_key(lot.variety)
-    :later(year) => year == parent.year and year > lot.year
-    :unclaimed => not parent.is_claimed_pure
-    :refused => parent.is_claimed_pure and not upheld.has(number_key(number))
-  }
-}
-
-spec fn has_conflict(
-  register: Register,
-  upheld: Set<Text>,
-  lot: Lot,
-  number: Number,
-  conflict: Conflict,
-) -> Bool {
-  entry = register.lots.get(number_key(number)) else return false
-  match conflict {
     :other_crop(name) => name == entry.crop and match_key(name) != match_key(lot.crop)
     :other_variety(name) => name == entry.variety and match_key(name) != match_key(lot.variety)
-    :other_year(year) => year == entry.year and year != lot.year
+    :wrong_year(year) =>
+      year == entry.year and (year > lot.year or (role == :own_label and year < lot.year))
     :unclaimed => not entry.is_claimed_pure
     :refused => entry.is_claimed_pure and not upheld.has(number_key(number))
   }
@@ -296,7 +287,7 @@ proof fn has_pure_parent(judge: Judge, lot: Lot, number: Number) {
 
   claim is_pure_forebear(judge, lot, number)
 
-  prove is_good_parent(judge.register, judge.upheld, lot, number)
+  prove bears_out(judge.register, judge.upheld, lot, :parent, number)
 
   parent = judge.register.lots[number_key(number)]
   prove judge.upheld.has(number_key(number))
@@ -357,8 +348,8 @@ proof fn agree_on_first(a: Judge, b: Judge, count: Int) {
     key = a.register.order[count - 1]
     lot = a.register.lots[key]
     prove every number in lot.parents() {
-      is_good_parent(a.register, a.upheld, lot, number)
-        == is_good_parent(b.register, b.upheld, lot, number)
+      bears_out(a.register, a.upheld, lot, :parent, number)
+        == bears_out(b.register, b.upheld, lot, :parent, number)
     }
 
     prove is_well_bred(a.register, a.upheld, lot) == is_well_bred(b.register, b.upheld, lot)

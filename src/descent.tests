@@ -27,24 +27,24 @@ test "a claim needs no parents, or pure ones of its own kind that are no younger
 
 test "each thing that each parent lacks is listed, in the parents' order" {
   expect flaws_with("Delicata", "Gift,good,wrong,crossed") == [
-    :parent("Gift", :missing),
-    :parent("wrong", :other_crop("pea")),
-    :parent("wrong", :other_variety("Alaska")),
-    :parent("wrong", :later(2028)),
-    :parent("wrong", :unclaimed),
-    :parent("crossed", :refused),
+    :lacking(:parent, "Gift", :missing),
+    :lacking(:parent, "wrong", :other_crop("pea")),
+    :lacking(:parent, "wrong", :other_variety("Alaska")),
+    :lacking(:parent, "wrong", :wrong_year(2028)),
+    :lacking(:parent, "wrong", :unclaimed),
+    :lacking(:parent, "crossed", :refused),
   ]
 }
 
 test "a doubt is handed down through a lot whose own record is clean" {
-  expect flaws_with("Delicata", "child") == [:parent("child", :refused)]
+  expect flaws_with("Delicata", "child") == [:lacking(:parent, "child", :refused)]
 }
 
 test "an unknown variety may have one parent, but not two" {
   unknown = each("Unknown", "UN\u{ad}KNOWN\u{a0}")
   expect flaws_with(unknown, "u1") == []
-  expect flaws_with(unknown, "u1,u2") == [:pooled_unknown]
-  expect flaws_with(unknown, "pooled") == [:parent("pooled", :refused)]
+  expect flaws_with(unknown, "u1,u2") == [:pooled_doubtful_variety]
+  expect flaws_with(unknown, "pooled") == [:lacking(:parent, "pooled", :refused)]
 }
 
 test "a lot that makes no claim has no flaws" {
@@ -55,11 +55,11 @@ fn flaws_in(text: Str) -> List<Flaw> { judge_of(library).flaws(label.read(text))
 
 test "each conflict with the lot's own label in the register is listed, after its parents' lacks" {
   expect flaws_in("squash|Delicata|2027|WRONG|gift|-|bag|-|pure") == [
-    :parent("gift", :missing),
-    :registered("WRONG", :other_crop("pea")),
-    :registered("WRONG", :other_variety("Alaska")),
-    :registered("WRONG", :other_year(2028)),
-    :registered("WRONG", :unclaimed),
+    :lacking(:parent, "gift", :missing),
+    :lacking(:own_label, "WRONG", :other_crop("pea")),
+    :lacking(:own_label, "WRONG", :other_variety("Alaska")),
+    :lacking(:own_label, "WRONG", :wrong_year(2028)),
+    :lacking(:own_label, "WRONG", :unclaimed),
   ]
 }
 

@@ -2,7 +2,7 @@
 import printf
 import unicode
 import ./convert { Refusal }
-import ./descent { Conflict, Flaw, Lack }
+import ./descent { Flaw, Lack, Role }
 import ./isolation
 import ./lot { Field, Lot }
 import ./purity { Shortfall }
@@ -46,29 +46,23 @@ fn what_is_lacking(lot: Lot, shortfall: Shortfall) -> Text {
 
 fn flaw_line(lot: Lot, flaw: Flaw) -> Text {
   match flaw {
-    :pooled_unknown => "\n  - the variety is unknown, so its parents needn't be of one variety"
-    :parent(number, lack) => "\n  - parent {number} {what_parent_lacks(lot, lack)}"
-    :registered(number, conflict) =>
-      "\n  - lot {number} in the register {what_conflicts(lot, conflict)}"
+    :pooled_doubtful_variety =>
+      "\n  - the variety is unknown, so its parents needn't be of one variety"
+    :lacking(:parent, number, lack) => "\n  - parent {number} {what_it_lacks(lot, :parent, lack)}"
+    :lacking(:own_label, number, lack) =>
+      "\n  - lot {number} in the register {what_it_lacks(lot, :own_label, lack)}"
   }
 }
 
-fn what_parent_lacks(lot: Lot, lack: Lack) -> Text {
+fn what_it_lacks(lot: Lot, role: Role, lack: Lack) -> Text {
   match lack {
     :missing => "is not in the register"
     :other_crop(crop) => "is another crop, \"{crop}\""
     :other_variety(variety) => "is another variety, \"{variety}\""
-    :later(year) => "was harvested in {year}, after {lot.year}"
-    :unclaimed => "doesn't claim purity"
-    :refused => "claims purity, but that claim is refused"
-  }
-}
-
-fn what_conflicts(lot: Lot, conflict: Conflict) -> Text {
-  match conflict {
-    :other_crop(crop) => "is another crop, \"{crop}\""
-    :other_variety(variety) => "is another variety, \"{variety}\""
-    :other_year(year) => "was harvested in {year}, not {lot.year}"
+    :wrong_year(year) => match role {
+      :parent => "was harvested in {year}, after {lot.year}"
+      :own_label => "was harvested in {year}, not {lot.year}"
+    }
     :unclaimed => "doesn't claim purity"
     :refused => "claims purity, but that claim is refused"
   }

@@ -17,7 +17,11 @@ test "a refusal names the lot, and gives each reason a line" {
 
 test "the lot's own reasons come before its parents'" {
   lot = label.read("okra|Unknown|2025|c|a,B|-|bag|-|pure")
-  flaws: List<Flaw> = [:pooled_unknown, :parent("a", :other_crop("pea")), :parent("B", :missing)]
+  flaws: List<Flaw> = [
+    :pooled_doubtful_variety,
+    :lacking(:parent, "a", :other_crop("pea")),
+    :lacking(:parent, "B", :missing),
+  ]
   expect refusal(Refusal { lot, shortfalls: [:crop_not_covered], flaws }) == """
     purity claim refused for okra "Unknown", 2025
       - the table doesn't cover the crop "okra"
