@@ -1,17 +1,17 @@
 // Splits the input into entries of one lot each, so that a bad one doesn't hold up the rest.
 import ./convert { Refusal }
 import ./descent { Judge }
-import ./label { BadDitto, Style, WrongFieldCount }
-import ./lot { BadField, Lot, NamedUnknown }
+import ./label { BadLabel, Style }
+import ./lot { BadField, Lot }
 import ./messages
-import ./record { BadLayout, NamedDitto }
+import ./record { BadLayout }
 
 pub type Form = labels | records
 
 // A label's one line, or a record's lines. Lines are numbered from 1.
 pub data Entry { first_line: Int, lines: List<List<u8>> }
 
-// Why an entry wasn't converted.
+// What's wrong at one line of a file: why an entry wasn't converted, or why a register is rejected.
 pub data Complaint { line: Int, message: Text }
 
 pub type Splitter {
@@ -99,10 +99,7 @@ fn convert_label(judge: Judge, text: Str, line: Int) -> Text {
   lines = convert.to_record(judge, text) catch e {
     message = match e {
       Refusal(refused) => messages.refusal(refused)
-      WrongFieldCount(count) => messages.wrong_field_count(text, count.found)
-      BadField(bad) => messages.bad_label_field(text, bad.field)
-      NamedUnknown(_) => messages.named_unknown_on_label(text)
-      BadDitto(_) => messages.bad_ditto(text)
+      BadLabel(problem) => messages.bad_label(text, problem)
     }
 
     fail Complaint { line, message }
@@ -128,16 +125,8 @@ fn convert_record(judge: Judge, lines: [Text], first_line: Int, style: Style) ->
       Refusal(refused) => (0, messages.refusal(refused))
       BadLayout(problem) => (position_of(problem), messages.bad_layout(lines, problem))
       BadField(bad) => {
-        found = record.find_line(lines, bad.field) else panic("a bad value has a line")
-        (found, messages.bad_record_field(lines[found], bad.field))
-      }
-      NamedUnknown(_) => {
-        found = record.find_line(lines, :pollen) else panic("a source has a line")
-        (found, messages.named_unknown_in_record(lines[found]))
-      }
-      NamedDitto(_) => {
-        found = record.find_line(lines, :pollen) else panic("a source has a line")
-        (found, messages.named_ditto(lines[found]))
+        found = record.find_line(lines, bad.field()) else panic("a bad value has a line")
+        (found, messages.bad_record_field(lines[found], bad))
       }
     }
 

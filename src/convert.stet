@@ -98,12 +98,4 @@ pub proof fn fails_in_any_style(judge: Judge, lines: [Text]) {
   claim if to_label(judge, lines, :full) fails Refusal(a) {
     to_label(judge, lines, :short) fails Refusal(b) and identical(a, b)
   }
-
-  claim if to_label(judge, lines, :full) fails lot.NamedUnknown(_) {
-    to_label(judge, lines, :short) fails lot.NamedUnknown(_)
-  }
-
-  claim if to_label(judge, lines, :full) fails record.NamedDitto(_) {
-    to_label(judge, lines, :short) fails record.NamedDitto(_)
-  }
 }

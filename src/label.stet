@@ -14,10 +14,7 @@ import ./separated {
   offset_after, parts_around, splits_back, survives_trim, trim_keeps_parts,
 }
 
-pub data WrongFieldCount { found: Size }
-
-// A ditto mark stands for a variety that no source may be called, so a record couldn't hold it.
-pub data BadDitto {}
+pub type BadLabel = wrong_field_count(found: Size) | bad_field(BadField)
 
 // Whether a source that's the lot's own variety is written by name, or as a ditto mark.
 pub type Style = full | short
@@ -57,7 +54,13 @@ pub fn read(label: Str) -> Lot {
   }
 
   fields = label.split('|').list()
-  if fields.size is not 7 | 9 { fail WrongFieldCount { found: fields.size } }
+  if fields.size is not 7 | 9 { fail BadLabel.wrong_field_count(fields.size) }
+  read_fields(fields) catch bad { fail BadLabel.bad_field(bad) }
+}
+
+fn read_fields(fields: [Str]) -> Lot {
+  require fields.size is 7 | 9
+
   pollen_at = fields.size - 4
   crop = lot.read_name(fields[0].trim(), :crop)
   variety = lot.read_name(fields[1].trim(), :variety)
@@ -114,7 +117,7 @@ fn read_source(text: Str, variety: Name) -> Source {
   if text == "??" { return :unknown }
   if text.strip_prefix("+") is some(name) { return :known(read_name(name.trim(), variety)) }
   if text.strip_prefix("?") is some(name) { return :possible(read_name(name.trim(), variety)) }
-  fail BadField { field: :pollen }
+  fail BadField.breaks_notation(:pollen)
 }
 
 // A name that only matches the variety stays in full, or it would come back in another spelling.
@@ -129,7 +132,7 @@ fn read_name(text: Str, variety: Name) -> SourceName {
     if not is_ditto(name) { return name }
   }
 
-  lot.read_source_name(variety) catch BadField(_) { fail BadDitto {} }
+  lot.read_source_name(variety) catch :breaks_notation(_) { fail BadField.ditto_for_forbidden_name }
 }
 
 fn write_distance(distance: Distance?) -> Text {
@@ -155,7 +158,7 @@ fn read_purity(text: Str) -> Bool {
   match text {
     "pure" => true
     "-" => false
-    else => fail BadField { field: :purity }
+    else => fail BadField.breaks_notation(:purity)
   }
 }
 

@@ -56,7 +56,7 @@ test "a label that loses one mark of doubt is malformed" {
   label = each(doubtful, numbered, "squash|Delicata|2026|?=,+=, ? = |bag|-|-")
   for at, byte in label.bytes {
     if byte != '?' { continue }
-    expect read(label[..at] + label[at + 1..]) fails BadField { field: :pollen }
+    expect read(label[..at] + label[at + 1..]) fails :bad_field(:breaks_notation(:pollen))
   }
 }
 
@@ -69,7 +69,9 @@ test "no good pollen of up to five signs is still good once it loses a ?" {
       for at, byte in pollen.bytes {
         if byte != '?' { continue }
         worn = pollen[..at] + pollen[at + 1..]
-        expect read("squash|Delicata|2026|{worn}|bag|-|-") fails BadField { field: :pollen }
+        expect read("squash|Delicata|2026|{worn}|bag|-|-") fails :bad_field(
+          :breaks_notation(:pollen)
+        )
       }
     }
   }
@@ -78,24 +80,24 @@ test "no good pollen of up to five signs is still good once it loses a ?" {
 test "a label that loses a comma is malformed" {
   first = each("+Delicata", "?Delicata", "??", "+=", "?=")
   second = each("+Acorn", "?Acorn", "??", "+=", "?=")
-  expect read("squash|Delicata|2026|{first}{each("", " ")}{second}|bag|-|-") fails BadField {
-    field: :pollen,
-  }
+  expect read("squash|Delicata|2026|{first}{each("", " ")}{second}|bag|-|-") fails :bad_field(
+    :breaks_notation(:pollen)
+  )
 }
 
 test "a source needs a mark and a name" {
   pollen = each("", "Acorn", "?", "+", "???", "+Acorn?", "+?Acorn", "+A,", "+A,-", "+A;?B", "+A ?B")
-  expect read("squash|Delicata|2026|{pollen}|bag|-|-") fails BadField { field: :pollen }
+  expect read("squash|Delicata|2026|{pollen}|bag|-|-") fails :bad_field(:breaks_notation(:pollen))
 }
 
 test "the faulty field is named" {
-  expect read("|b|2026|-|c|-|-") fails BadField { field: :crop }
-  expect read("a||2026|-|c|-|-") fails BadField { field: :variety }
-  expect read("a|b|26|-|c|-|-") fails BadField { field: :year }
-  expect read("a|b|2026|-||-|-") fails BadField { field: :method }
-  expect read("a|b|2026|-|c|800|-") fails BadField { field: :distance }
-  expect read("a|b|2026|-|c|-|pure?") fails BadField { field: :purity }
-  expect read("a|b|2026|-|c|-|-|") fails WrongFieldCount { found: 8 }
+  expect read("|b|2026|-|c|-|-") fails :bad_field(:breaks_notation(:crop))
+  expect read("a||2026|-|c|-|-") fails :bad_field(:breaks_notation(:variety))
+  expect read("a|b|26|-|c|-|-") fails :bad_field(:breaks_notation(:year))
+  expect read("a|b|2026|-||-|-") fails :bad_field(:breaks_notation(:method))
+  expect read("a|b|2026|-|c|800|-") fails :bad_field(:breaks_notation(:distance))
+  expect read("a|b|2026|-|c|-|pure?") fails :bad_field(:breaks_notation(:purity))
+  expect read("a|b|2026|-|c|-|-|") fails :wrong_field_count(8)
 }
 
 test "a number and parents come after the year, and are written back as typed" {
@@ -120,7 +122,7 @@ test "a ditto mark is the variety as the label spells it" {
 
 test "a ditto mark needs its + or ?" {
   pollen = each("=", "+A,=", "=+", "=?", "??=", "+?=", "+=?")
-  expect read("squash|Delicata|2026|{pollen}|bag|-|-") fails BadField { field: :pollen }
+  expect read("squash|Delicata|2026|{pollen}|bag|-|-") fails :bad_field(:breaks_notation(:pollen))
 }
 
 test "a longer name, or one that only looks like the mark, is an ordinary name" {
@@ -148,17 +150,17 @@ test "no blank changes a ditto mark, unless it would make any name malformed" {
 test "the mark means nothing special in other fields" {
   label = each("=|Delicata|2026|-|=|-|-", "squash|=|2026|+=,?=|bag|-|-")
   expect write(read(label)) == label
-  expect read("squash|Delicata|2026|7|=|-|bag|-|-") fails BadField { field: :parents }
+  expect read("squash|Delicata|2026|7|=|-|bag|-|-") fails :bad_field(:breaks_notation(:parents))
 }
 
 test "a ditto mark can't give a source a name that's ruled out" {
   rest = "2026|{each("+=", "??,?=")}|bag|-|-"
   for variety in ["Unknown", "UN\u{200b}known"] {
-    expect read("squash|{variety}|{rest}") fails lot.NamedUnknown {}
+    expect read("squash|{variety}|{rest}") fails :bad_field(:source_named_unknown)
   }
 
   for variety in ["Acorn?", "Acorn？", "Sugar+", "Red, possible Blue", "A;B", "well-known", "-"] {
-    expect read("squash|{variety}|{rest}") fails BadDitto {}
+    expect read("squash|{variety}|{rest}") fails :bad_field(:ditto_for_forbidden_name)
   }
 }
 

@@ -43,9 +43,9 @@ pub fn Lineage.read(number_text: Str, parents_text: Str, notation: Notation) -> 
     }
   }
 
-  number = Number.of(number_text) else fail BadField { field: :number }
+  number = Number.of(number_text) else fail BadField.breaks_notation(:number)
   parents = read_parents(parents_text, notation)
-  if not has_no_repeat(number, parents) { fail BadField { field: :parents } }
+  if not has_no_repeat(number, parents) { fail BadField.breaks_notation(:parents) }
   Lineage { number, parents }
 }
 
@@ -59,7 +59,7 @@ fn read_parents(text: Str, notation: Notation) -> List<Number> {
   text.split(',').list().map(item => read_parent(item.trim()))
 }
 
-fn read_parent(text: Str) -> Number { Number.of(text) else fail BadField { field: :parents } }
+fn read_parent(text: Str) -> Number { Number.of(text) else fail BadField.breaks_notation(:parents) }
 
 pub fn write_parents(parents: [Number], notation: Notation) -> Text {
   claim result == listing(parents, notation)

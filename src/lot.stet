@@ -142,11 +142,22 @@ pub fn Field.position(self, has_lineage: Bool) -> Size {
   if has_lineage or Int(self) <= Int(Field.year) { Int(self) } else { Int(self) - 2 }
 }
 
-// The text in this field doesn't follow the notation.
-pub data BadField { field: Field }
+// What's wrong with the text of one field.
+pub type BadField =
+  | breaks_notation(Field)
+  // A known or a possible source has "unknown" for its name.
+  | source_named_unknown
+  // In a record, a source's name matches "=", which its label would turn into the lot's variety.
+  | source_named_like_ditto
+  // On a label, "=" stands for a variety that no source may be called, so no record could hold it.
+  | ditto_for_forbidden_name
 
-// A known or a possible source has "unknown" for its name.
-pub data NamedUnknown {}
+pub fn BadField.field(self) -> Field {
+  match self {
+    :breaks_notation(field) => field
+    :source_named_unknown | :source_named_like_ditto | :ditto_for_forbidden_name => :pollen
+  }
+}
 
 pub fn read_name(text: Str, field: Field) -> Name {
   claim every name: Name {
@@ -155,7 +166,7 @@ pub fn read_name(text: Str, field: Field) -> Name {
 
   claim if succeeds { result == text }
 
-  Name.of(text) else fail BadField { field }
+  Name.of(text) else fail BadField.breaks_notation(field)
 }
 
 pub fn read_source_name(text: Str) -> SourceName {
@@ -166,8 +177,8 @@ pub fn read_source_name(text: Str) -> SourceName {
   claim if succeeds { result == text }
 
   if SourceName.of(text) is some(name) { return name }
-  if is_called_unknown(text) { fail NamedUnknown {} }
-  fail BadField { field: :pollen }
+  if is_called_unknown(text) { fail BadField.source_named_unknown }
+  fail BadField.breaks_notation(:pollen)
 }
 
 pub fn read_year(text: Str) -> Year {
@@ -178,14 +189,14 @@ pub fn read_year(text: Str) -> Year {
   // A year has just one spelling, so it's written back as it was recorded.
   claim if succeeds { text == decimal(result) }
 
-  if text.starts_with("0") { fail BadField { field: :year } }
-  number = text.parse_digits(10) else fail BadField { field: :year }
+  if text.starts_with("0") { fail BadField.breaks_notation(:year) }
+  number = text.parse_digits(10) else fail BadField.breaks_notation(:year)
   proof one_decimal(text)
-  Year.of(number) else fail BadField { field: :year }
+  Year.of(number) else fail BadField.breaks_notation(:year)
 }
 
 pub fn read_distance(text: Str) -> Distance {
-  Distance.read(text) else fail BadField { field: :distance }
+  Distance.read(text) else fail BadField.breaks_notation(:distance)
 }
 
 // However it's spelled, pollen that nobody can name never passes for a known or a possible source.

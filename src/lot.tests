@@ -7,15 +7,15 @@ test "names may have accents, punctuation and any script" {
 
 test "a name can't be blank, split a label or disturb a terminal" {
   name = each("", " ", "\u{a0}", " kale", "a|b", "a\nb", "a\tb", "\u{1b}[2J", "a\u{202e}b")
-  expect read_name(name, :crop) fails BadField { field: :crop }
-  expect read_source_name(name) fails BadField { field: :pollen }
+  expect read_name(name, :crop) fails :breaks_notation(:crop)
+  expect read_source_name(name) fails :breaks_notation(:pollen)
 }
 
 test "a name has to have something that can be seen" {
   for blank in blank_chars {
     for name in ["{blank}", "{blank} \u{a0}{blank}"] {
-      expect read_name(name, :variety) fails BadField { field: :variety }
-      expect read_source_name(name) fails BadField { field: :pollen }
+      expect read_name(name, :variety) fails :breaks_notation(:variety)
+      expect read_source_name(name) fails :breaks_notation(:pollen)
     }
   }
 }
@@ -39,7 +39,7 @@ test "a source's name can't hide a doubt or a second source" {
     "well-known Acorn",
   )
 
-  expect read_source_name(name) fails BadField { field: :pollen }
+  expect read_source_name(name) fails :breaks_notation(:pollen)
 }
 
 // Every character that Unicode counts as a form of one of these, such as "？" or "⁇" for "?".
@@ -63,13 +63,13 @@ test "a source's name can't hold a mark, on whichever keyboard it's typed" {
   emoji = "❓❔➕"
   for mark in forms_of(",;?+" + spanish + armenian + arabic + ethiopic + japanese + emoji) {
     for name in ["Acorn{mark}", "Acorn{mark}Delicata", "聖護院 {mark} 桜島"] {
-      expect read_source_name(name) fails BadField { field: :pollen }
+      expect read_source_name(name) fails :breaks_notation(:pollen)
     }
   }
 }
 
 test "a source's name can't have a + anywhere, or be just -" {
-  expect read_source_name(each("+Acorn", "+", "Sugar+", "-")) fails BadField { field: :pollen }
+  expect read_source_name(each("+Acorn", "+", "Sugar+", "-")) fails :breaks_notation(:pollen)
 }
 
 test "a source's name may be in any script, with its other punctuation" {
@@ -91,13 +91,13 @@ test "a doubt in other words is part of the name" {
 
 test "a year is written in full" {
   expect read_year("1000") == 1000 and read_year("9999") == 9999
-  expect read_year(each("", "26", "999", "0026", "20266", "+2026", "2O26")) fails BadField {
-    field: :year,
-  }
+  expect read_year(each("", "26", "999", "0026", "20266", "+2026", "2O26")) fails :breaks_notation(
+    :year
+  )
 }
 
 test "a year with a leading zero is malformed, and isn't rewritten" {
-  expect read_year(each("02026", "002026")) fails BadField { field: :year }
+  expect read_year(each("02026", "002026")) fails :breaks_notation(:year)
 }
 
 test "no spelling of unknown is a source's name" (letters: [(Bool, u8); 7], ends: [u8; 2]) {
@@ -110,7 +110,7 @@ test "no spelling of unknown is a source's name" (letters: [(Bool, u8); 7], ends
   }
 
   name.add(padding[ends[1] % 4])
-  expect read_source_name(name) fails NamedUnknown {}
+  expect read_source_name(name) fails :source_named_unknown
   expect read_name(name, :variety) == name
 }
 

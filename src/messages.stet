@@ -4,7 +4,8 @@ import unicode
 import ./convert { Refusal }
 import ./descent { Flaw, Lack, Role }
 import ./isolation
-import ./lot { Field, Lot }
+import ./label { BadLabel }
+import ./lot { BadField, Field, Lot }
 import ./purity { Shortfall }
 import ./record { BadLayout }
 
@@ -100,14 +101,28 @@ table expected_in_record(field: Field) -> Text {
 
 const example_sources = `"known Acorn, possible Delicata, unknown"`
 
-pub fn wrong_field_count(label: Str, found: Size) -> Text {
-  "malformed label: it has {found.with_noun("field", "fields")}, but needs these 7: "
-    + "crop|variety|year|pollen|isolation|distance|purity, or 9 with lot|parents after the year\n"
-    + quoted(label)
+fn what_is_wrong(bad: BadField, expected: fn(Field) -> Text) -> Text {
+  match bad {
+    :breaks_notation(field) => "{field.heading} should be {expected(field)}"
+    :source_named_unknown =>
+      `a source can't be named "unknown" (write ?? on a label, or just unknown in a record)`
+    :source_named_like_ditto =>
+      `a source can't be named "=", which on a label means the lot's own variety `
+        + "(write the name in full)"
+    :ditto_for_forbidden_name =>
+      "= stands for the lot's variety, which can't be a source's name {source_names}"
+  }
 }
 
-pub fn bad_label_field(label: Str, field: Field) -> Text {
-  "malformed label: {field.heading} should be {expected_in_label(field)}\n{underlined(label, field)}"
+pub fn bad_label(label: Str, problem: BadLabel) -> Text {
+  match problem {
+    :wrong_field_count(found) =>
+      "malformed label: it has {found.with_noun("field", "fields")}, but needs these 7: "
+        + "crop|variety|year|pollen|isolation|distance|purity, "
+        + "or 9 with lot|parents after the year\n{quoted(label)}"
+    :bad_field(bad) =>
+      "malformed label: {what_is_wrong(bad, expected_in_label)}\n{underlined(label, bad.field())}"
+  }
 }
 
 // The label has to have all of its fields.
@@ -119,29 +134,8 @@ fn underlined(label: Str, field: Field) -> Text {
   "{quoted(label)}\n{quoted(indent + underline)}"
 }
 
-pub fn bad_record_field(line: Str, field: Field) -> Text {
-  "malformed record: {field.heading} should be {expected_in_record(field)}\n{quoted(line)}"
-}
-
-const named_unknown =
-  `a source can't be named "unknown" (write ?? on a label, or just unknown in a record)`
-
-pub fn named_unknown_on_label(label: Str) -> Text {
-  "malformed label: {named_unknown}\n{underlined(label, :pollen)}"
-}
-
-pub fn named_unknown_in_record(line: Str) -> Text {
-  "malformed record: {named_unknown}\n{quoted(line)}"
-}
-
-pub fn bad_ditto(label: Str) -> Text {
-  "malformed label: = stands for the lot's variety, which can't be a source's name "
-    + "{source_names}\n{underlined(label, :pollen)}"
-}
-
-pub fn named_ditto(line: Str) -> Text {
-  `malformed record: a source can't be named "=", which on a label means the lot's own variety `
-    + "(write the name in full)\n{quoted(line)}"
+pub fn bad_record_field(line: Str, bad: BadField) -> Text {
+  "malformed record: {what_is_wrong(bad, expected_in_record)}\n{quoted(line)}"
 }
 
 pub fn bad_layout(lines: [Text], problem: BadLayout) -> Text {

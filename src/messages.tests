@@ -45,6 +45,10 @@ test "each reason says what was needed" {
     == `"Acorn" is a possible pollen source, and another variety`
 }
 
+fn bad_label_field(text: Str, field: Field) -> Text {
+  bad_label(text, :bad_field(:breaks_notation(field)))
+}
+
 test "the faulty field is underlined, even after accents and wide characters" {
   expect bad_label_field("mâche|聖護院|26|-|bag|-|-", :year) == """
     malformed label: Harvest year should be four digits, such as 2026
@@ -66,7 +70,8 @@ test "an empty field is still pointed at" {
 }
 
 test "control characters aren't echoed" {
-  expect bad_record_field("Crop: \u{1b}[31m", :crop).lines()[1] == "  Crop: \u{fffd}[31m"
+  expect bad_record_field("Crop: \u{1b}[31m", :breaks_notation(:crop)).lines()[1]
+    == "  Crop: \u{fffd}[31m"
 }
 
 test "a bad table's message says what was expected" {

@@ -23,9 +23,6 @@ import ./separated {
 // `at` is a line's position in the record, from 0.
 pub type BadLayout = unknown_heading(at: Size) | repeated(at: Size, field: Field) | missing(Field)
 
-// A source's name matches "=", which its label would turn into the lot's own variety.
-pub data NamedDitto {}
-
 pub fn write(lot: Lot) -> List<Text> {
   claim is_record_of(result, lot) and result == record_lines(lot)
 
@@ -75,7 +72,7 @@ pub fn read(lines: [Text]) -> Lot {
   year = lot.read_year(value_of(lines, :year))
   lineage = read_lineage(lines)
   pollen = read_pollen(value_of(lines, :pollen))
-  if lot.has_false_ditto(pollen, variety) { fail NamedDitto {} }
+  if lot.has_false_ditto(pollen, variety) { fail BadField.source_named_like_ditto }
 
   Lot {
     crop,
@@ -195,7 +192,7 @@ fn read_source(text: Str) -> Source {
     ("known", some(name)) => :known(lot.read_source_name(name.trim()))
     ("possible", some(name)) => :possible(lot.read_source_name(name.trim()))
     ("unknown", none) => :unknown
-    else => fail BadField { field: :pollen }
+    else => fail BadField.breaks_notation(:pollen)
   }
 }
 
@@ -222,7 +219,7 @@ fn read_purity(text: Str) -> Bool {
   match text {
     "claimed" => true
     "not claimed" => false
-    else => fail BadField { field: :purity }
+    else => fail BadField.breaks_notation(:purity)
   }
 }
 

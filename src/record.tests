@@ -97,12 +97,12 @@ test "a source has to say how certain it is" {
     "none recorded, unknown",
   )
 
-  expect read(with_line(3, "Pollen: {pollen}")) fails BadField { field: :pollen }
+  expect read(with_line(3, "Pollen: {pollen}")) fails :breaks_notation(:pollen)
 }
 
 test "a source may be called = only if the variety is too" {
   var lines = with_line(3, "Pollen: unknown, {each("known", "possible")} =")
-  expect read(lines) fails NamedDitto {}
+  expect read(lines) fails :source_named_like_ditto
 
   lines[1] = "Variety: ="
   expect write(read(lines)) == lines
@@ -116,7 +116,7 @@ test "a source that matches = has to be spelled just like the variety, and then 
   if source == variety {
     expect write(label.read(label.write(read(lines), each(label.Style.all)))) == lines
   } else {
-    expect read(lines) fails NamedDitto {}
+    expect read(lines) fails :source_named_like_ditto
   }
 }
 
@@ -124,7 +124,7 @@ test "a record that loses a comma is malformed" {
   first = each("known Delicata", "possible Delicata", "unknown")
   second = each("known Acorn", "possible Acorn", "unknown")
   pollen = "{first}{each(" ", "", "\u{a0}", ". ", " and ")}{second}"
-  expect read(with_line(3, "Pollen: {pollen}")) fails BadField { field: :pollen }
+  expect read(with_line(3, "Pollen: {pollen}")) fails :breaks_notation(:pollen)
 }
 
 test "no value may be blank or hold a label's separator" {
@@ -132,7 +132,7 @@ test "no value may be blank or hold a label's separator" {
   at = each(0..lines.size)
   field = field_of(lines[at]) else panic("these lines have headings")
   lines[at] = "{field.heading}: {each("", "a|b")}"
-  expect read(lines) fails BadField { field }
+  expect read(lines) fails :breaks_notation(field)
 }
 
 test "a number and parents come after the year, and are written back as typed" {

@@ -1,9 +1,9 @@
 // The library's labels, which is where a lot's parents are looked up.
 import graph { Graph }
 import ./batch { Complaint, is_blank }
-import ./label { BadDitto, WrongFieldCount }
+import ./label
 import ./lineage { Number, number_key }
-import ./lot { BadField, Lot, NamedUnknown }
+import ./lot { Lot }
 import ./messages
 
 pub type Register {
@@ -64,15 +64,8 @@ fn read_label(bytes: [u8], line: Int) -> Lot {
   claim if succeeds { label.says(bytes, result) }
 
   text = bytes.utf8() else fail Complaint { line, message: messages.not_utf8 }
-  label.read(text) catch e {
-    message = match e {
-      WrongFieldCount(count) => messages.wrong_field_count(text, count.found)
-      BadField(bad) => messages.bad_label_field(text, bad.field)
-      NamedUnknown(_) => messages.named_unknown_on_label(text)
-      BadDitto(_) => messages.bad_ditto(text)
-    }
-
-    fail Complaint { line, message }
+  label.read(text) catch problem {
+    fail Complaint { line, message: messages.bad_label(text, problem) }
   }
 }
 
