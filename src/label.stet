@@ -8,7 +8,7 @@
 // as in "+=", which stands for the lot's own variety.
 import ./distance { Distance, compact_text, spells, spells_itself }
 import ./lineage { Lineage, listing, lists, lists_itself, lists_just_one, write_parents }
-import ./lot { BadField, Field, Lot, Name, Source, SourceName, ditto, is_ditto }
+import ./lot { BadField, Field, Lot, Name, Source, SourceName, ditto, is_ditto, looks_like_ditto }
 import ./separated {
   is_in_a_part, is_not_trimmed_off, is_item, is_line, joins_into_item, joins_no_longer,
   offset_after, parts_around, splits_back, survives_trim, trim_keeps_parts,
@@ -126,12 +126,10 @@ fn write_name(name: Str, variety: Str, style: Style) -> Str {
 }
 
 fn read_name(text: Str, variety: Name) -> SourceName {
-  if text != ditto {
-    // What's malformed in a name is malformed beside the mark too, though matching passes over it.
-    name = lot.read_source_name(text)
-    if not is_ditto(name) { return name }
-  }
+  if is_ditto(text) { variety_as_source(variety) } else { lot.read_source_name(text) }
+}
 
+fn variety_as_source(variety: Name) -> SourceName {
   lot.read_source_name(variety) catch :breaks_notation(_) { fail BadField.ditto_for_forbidden_name }
 }
 
@@ -212,7 +210,7 @@ spec fn says_ditto(text: [u8]) -> Bool {
     text != "" and text != "-" and not text.has('?') and not text.has('+')
   }
 
-  text == "=" or any typed: SourceName { typed == text and is_ditto(typed) }
+  text == "=" or any typed: SourceName { typed == text and looks_like_ditto(typed) }
 }
 
 spec fn says_distance(text: [u8], distance: Distance?) -> Bool {
@@ -419,7 +417,7 @@ proof fn splits_into_sources(lot: Lot, style: Style) {
 }
 
 proof fn source_says_itself(source: Source, variety: Name, style: Style) {
-  require if source is :known(name) | :possible(name) and is_ditto(name) { name == variety }
+  require if source is :known(name) | :possible(name) and looks_like_ditto(name) { name == variety }
 
   claim says_source(source_text(source, variety, style), source, variety)
 }

@@ -12,7 +12,7 @@ pub data Lot {
   method: Name,
   distance: Distance?,
   is_claimed_pure: Bool,
-} where not has_false_ditto(pollen, variety)
+} where not has_source_named_like_ditto(pollen, variety)
 
 pub fn Lot.parents(self) -> [Number] {
   claim if @lineage is some(own) { result == own.parents } else { result.is_empty() }
@@ -25,15 +25,22 @@ pub type Source = known(SourceName) | possible(SourceName) | unknown
 // On a label, this stands in a source's name for the lot's own variety.
 pub const ditto = "="
 
-// Whether this name matches the mark, which is when nothing else in it can be seen.
-pub fn is_ditto(name: SourceName) -> Bool {
+// Whether a label takes this for the mark. What's malformed in a name is malformed beside the mark
+// too, though matching passes over it.
+pub fn is_ditto(text: Str) -> Bool {
+  text == ditto or (looks_like_ditto(text) and SourceName.of(text) is not none)
+}
+
+// For a source's name, this is the same as having the mark's `match_key`, as a test checks. It
+// avoids `match_key` because every source is asked about, and a key is a new copy of the name.
+pub fn looks_like_ditto(name: Str) -> Bool {
   name == ditto or unicode.trim_where(name, char => not is_visible(char)) == ditto
 }
 
 // Whether a source has a name that a label would take for the lot's variety, though it isn't.
-pub fn has_false_ditto(pollen: [Source], variety: Str) -> Bool {
+pub fn has_source_named_like_ditto(pollen: [Source], variety: Str) -> Bool {
   pollen.any(source => {
-    source is :known(name) | :possible(name) and name != variety and is_ditto(name)
+    source is :known(name) | :possible(name) and name != variety and looks_like_ditto(name)
   })
 }
 

@@ -120,8 +120,8 @@ test "a name is the ditto mark exactly when it matches =" {
   for code in plane * 0x1_0000..(plane + 1) * 0x1_0000 {
     char = Char.of(u32(code)) else continue
     for text in ["{char}", "={char}", "{char}="] {
-      name = SourceName.of(text) else continue
-      expect is_ditto(name) == (match_key(name) == match_key("="))
+      expect is_ditto(text)
+        == (SourceName.of(text) is not none and match_key(text) == match_key("="))
     }
   }
 }

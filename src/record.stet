@@ -72,7 +72,7 @@ pub fn read(lines: [Text]) -> Lot {
   year = lot.read_year(value_of(lines, :year))
   lineage = read_lineage(lines)
   pollen = read_pollen(value_of(lines, :pollen))
-  if lot.has_false_ditto(pollen, variety) { fail BadField.source_named_like_ditto }
+  if lot.has_source_named_like_ditto(pollen, variety) { fail BadField.source_named_like_ditto }
 
   Lot {
     crop,
