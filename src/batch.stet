@@ -8,6 +8,15 @@ import ./record { BadLayout }
 
 pub type Form = labels | records
 
+pub type Direction = to_records | to_labels(Style)
+
+pub fn Direction.input_form(self) -> Form {
+  match self {
+    :to_records => :labels
+    :to_labels(_) => :records
+  }
+}
+
 // A label's one line, or a record's lines. Lines are numbered from 1.
 pub data Entry { first_line: Int, lines: List<List<u8>> }
 
@@ -60,12 +69,13 @@ fn entry_ending_at(last_line: Int, take lines: List<List<u8>>) -> Entry? {
   if lines.is_empty() { none } else { Entry { first_line: last_line - lines.size + 1, lines } }
 }
 
-// Returns the entry in the other form, with no newline at the end. The style is for a label.
-pub fn Entry.converted(self, form: Form, judge: Judge, style: Style = :full) -> Text {
-  require @lines.size > 0 and (form == :records or @lines.size == 1)
+// Returns the entry in the other form, with no newline at the end.
+pub fn Entry.converted(self, direction: Direction, judge: Judge) -> Text {
+  require @lines.size > 0 and (direction is :to_labels(_) or @lines.size == 1)
 
+  spec form = direction.input_form()
   claim if succeeds {
-    is_convertible(form, judge, @lines) and is_converted(form, style, @lines, result)
+    is_convertible(form, judge, @lines) and is_converted(direction, @lines, result)
   }
 
   claim if fails Complaint(complaint) {
@@ -81,15 +91,15 @@ pub fn Entry.converted(self, form: Form, judge: Judge, style: Style = :full) -> 
       else fail Complaint { line: @first_line + at, message: messages.not_utf8 })
   }
 
-  match form {
-    :labels => convert_label(judge, lines[0], @first_line)
-    :records => convert_record(judge, lines, @first_line, style)
+  match direction {
+    :to_records => convert_label(judge, lines[0], @first_line)
+    :to_labels(style) => convert_record(judge, lines, @first_line, style)
   }
 }
 
 fn convert_label(judge: Judge, text: Str, line: Int) -> Text {
   claim if succeeds {
-    is_convertible(:labels, judge, [text]) and is_converted(:labels, :full, [text], result)
+    is_convertible(:labels, judge, [text]) and is_converted(:to_records, [text], result)
   }
 
   claim if fails Complaint(complaint) {
@@ -112,7 +122,7 @@ fn convert_record(judge: Judge, lines: [Text], first_line: Int, style: Style) ->
   proved require lines.size > 0
 
   claim if succeeds {
-    is_convertible(:records, judge, lines) and is_converted(:records, style, lines, result)
+    is_convertible(:records, judge, lines) and is_converted(:to_labels(style), lines, result)
   }
 
   claim if fails Complaint(complaint) {
@@ -200,9 +210,9 @@ pub spec fn excerpts(found: Entry?) -> [Excerpt] {
 // ## What becomes of an entry, for the proofs
 
 // The text is the program's spelling, in the other form, of the lot that these lines give.
-pub spec fn is_converted(form: Form, style: Style, lines: [[u8]], text: [u8]) -> Bool {
+pub spec fn is_converted(direction: Direction, lines: [[u8]], text: [u8]) -> Bool {
   any lot: Lot {
-    says(form, lines, lot) and text == lines_of(other(form), style, lot).join("\n")
+    says(direction.input_form(), lines, lot) and text == lines_of(direction, lot).join("\n")
   }
 }
 
@@ -219,10 +229,10 @@ pub spec fn says(form: Form, lines: [[u8]], lot: Lot) -> Bool {
   }
 }
 
-pub spec fn lines_of(form: Form, style: Style, lot: Lot) -> [[u8]] {
-  match form {
-    :labels => [label.label_text(lot, style)]
-    :records => record.record_lines(lot)
+pub spec fn lines_of(direction: Direction, lot: Lot) -> [[u8]] {
+  match direction {
+    :to_labels(style) => [label.label_text(lot, style)]
+    :to_records => record.record_lines(lot)
   }
 }
 

@@ -25,10 +25,10 @@ fn entries(form: Form, input: [u8]) -> List<Entry> {
 }
 
 // What becomes of each entry: its other form, or the line that's complained of.
-fn outcomes(form: Form, input: [u8]) -> List<Text> {
+fn outcomes(direction: Direction, input: [u8]) -> List<Text> {
   judge = Judge.new(Table { crops: Map() }, Register.empty())
-  entries(form, input).map(entry => {
-    entry.converted(form, judge) catch complaint { "line {complaint.line}" }
+  entries(direction.input_form(), input).map(entry => {
+    entry.converted(direction, judge) catch complaint { "line {complaint.line}" }
   })
 }
 
@@ -42,7 +42,7 @@ test "each line is a label, and blank lines separate records" {
 
 test "a bad label is reported by its line" {
   input = concat(["a\n{good_label}\n\n", [0xff], "\na|b|26|-|c|-|-\na|b|2026|-|c|-|pure"])
-  expect outcomes(:labels, input) == ["line 1", good_record, "line 4", "line 5", "line 6"]
+  expect outcomes(:to_records, input) == ["line 1", good_record, "line 4", "line 5", "line 6"]
 }
 
 test "a bad record is reported by the line that's at fault, or else by its first" {
@@ -54,16 +54,16 @@ test "a bad record is reported by the line that's at fault, or else by its first
     ("not claimed", "claimed", 9),
   )
 
-  expect outcomes(:records, "{good_record}\n\n{good_record.replace(from, to)}")
+  expect outcomes(:to_labels(:full), "{good_record}\n\n{good_record.replace(from, to)}")
     == [good_label, "line {line}"]
 }
 
 test "a record with a line that isn't text is refused whole" {
-  expect outcomes(:records, concat(["{good_record}\n", [0xff]])) == ["line 8"]
+  expect outcomes(:to_labels(:full), concat(["{good_record}\n", [0xff]])) == ["line 8"]
 }
 
-test "damaged input never panics or hangs" (form: Form, damage: List<(u16, u8?)>) {
-  var input = copy (if form == :labels { good_label } else { good_record }).bytes
+test "damaged input never panics or hangs" (direction: Direction, damage: List<(u16, u8?)>) {
+  var input = copy (if direction is :to_records { good_label } else { good_record }).bytes
   for (position, new_byte) in damage.first_items(4) {
     at = Int(position) % input.size
     if new_byte is some(byte) { input[at] = byte } else { _ = input.remove(at) }
@@ -71,6 +71,6 @@ test "damaged input never panics or hangs" (form: Form, damage: List<(u16, u8?)>
 
   _ = tasks.isolated(
     limits: tasks.Limits { cpu: :total(1s), memory: 1 << 28 },
-    () => outcomes(form, input).size,
+    () => outcomes(direction, input).size,
   )
 }

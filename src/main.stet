@@ -6,7 +6,7 @@ import io
 import printf
 import system { Stdout }
 import ./ancestry
-import ./batch { Complaint, Form }
+import ./batch { Complaint, Direction }
 import ./descent { Judge }
 import ./isolation { Table }
 import ./label { Style }
@@ -61,10 +61,10 @@ fn main() -> u8 {
 
   command = cli.read<Command>("seedlabel", reject_repeats: true) catch e { return cli.report(e) }
   match command {
-    :read(file, options) => run(:labels, :full, file, options.rules, options.register)
+    :read(file, options) => run(:to_records, file, options.rules, options.register)
     :write(file, options) => {
       style: Style = if options.short { :short } else { :full }
-      run(:records, style, file, options.rules, options.register)
+      run(:to_labels(style), file, options.rules, options.register)
     }
     :trace(number, options) => run_trace(number, options.rules, options.register)
   } catch e {
@@ -74,19 +74,18 @@ fn main() -> u8 {
 }
 
 fn run(
-  form: Form,
-  style: Style,
+  direction: Direction,
   file: cli.File?,
   table_file: cli.File,
   register_file: cli.File?,
 ) -> u8 {
   // Lots are judged by the table and the register that were read from the user's files.
-  claim before printout.convert_all(_, judge, _, _) {
+  claim before printout.convert_all(_, judge, _) {
     last read_judge returned some(read) and identical(read, judge)
   }
 
   // The lots are converted, in the direction that was asked for, unless a file can't be used.
-  claim before printout.convert_all(direction, _, _, _) { direction == form }
+  claim before printout.convert_all(given, _, _) { given == direction }
   claim printout.convert_all called
     or read_judge failed
     or read_judge returned none
@@ -109,7 +108,7 @@ fn run(
   input = io.reader_or_stdin(file?.path())
   var were_all_converted = false
   with Complaints = ByFileAndLine { file_name: file?.text() else "stdin" } {
-    were_all_converted = printout.convert_all(form, judge, input, style)
+    were_all_converted = printout.convert_all(direction, judge, input)
   }
 
   if were_all_converted { 0 } else { some_were_refused }

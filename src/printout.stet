@@ -2,11 +2,11 @@
 import io
 import system { Stdout }
 import ./batch {
-  Complaint, Entry, Excerpt, Form, Splitter, entries_in, excerpts, is_blank, is_converted,
-  is_convertible, is_in_record, lines_of, other, says,
+  Complaint, Direction, Entry, Excerpt, Form, Splitter, entries_in, excerpts, is_blank,
+  is_converted, is_convertible, is_in_record, lines_of, other, says,
 }
 import ./descent { Judge }
-import ./label { Style }
+import ./label
 import ./lot { Lot, byte_order_mark }
 import ./record
 import ./separated { is_line, lines_append, lines_split_back }
@@ -16,7 +16,9 @@ pub port Complaints {
 }
 
 // Returns whether every lot was converted.
-pub fn convert_all(form: Form, judge: Judge, take input: io.Reader, style: Style = :full) -> Bool {
+pub fn convert_all(direction: Direction, judge: Judge, take input: io.Reader) -> Bool {
+  spec form = direction.input_form()
+
   // The lots that can be converted are printed, once each and in order, and nothing else is.
   claim if succeeds {
     io.printed() is some(output)
@@ -44,7 +46,8 @@ pub fn convert_all(form: Form, judge: Judge, take input: io.Reader, style: Style
       and after Stdout.write returned _ { Stdout.flush returned :done }
   }
 
-  var splitter = Splitter.new(form), printer = Printer { form, judge, style }
+  var splitter = Splitter.new(direction.input_form())
+  var printer = Printer { direction, form: splitter.form, judge }
   while input.read_line() is some(line) {
     invariant splitter.form == form and splitter.seen == lines_read()
     invariant printer.form == form and identical(printer.judge, judge)
@@ -69,15 +72,16 @@ pub fn flush_output() {
 }
 
 type Printer {
-  form: Form,
+  direction: Direction,
+  form: Form,  // The proof of `convert_all` only goes through with this in a field of its own.
   judge: Judge,
-  style: Style,
   has_printed: Bool = false,
   has_complained: Bool = false,
   handled: ProofOnly<[Excerpt]> = proof_only([]),
   output: ProofOnly<List<u8>> = proof_only([]),
   complaints: ProofOnly<List<Complaint>> = proof_only([]),
 }
+  claim @form == @direction.input_form()
   claim is_printout(@form, convertible(@form, @judge, @handled), @output)
   claim are_complaints_of(inconvertible(@form, @judge, @handled), @complaints)
   claim @has_printed == (@output != "") and @has_complained == (@complaints.size > 0)
@@ -92,7 +96,7 @@ fn Printer.handle(edit self, entry: Entry) {
   spec earlier = convertible(@form, @judge, @handled)
   proof sorts_one_more(@form, @judge, @handled, excerpt)
   @handled = proof_only(@handled + [excerpt])
-  text = entry.converted(@form, @judge, @style) catch complaint {
+  text = entry.converted(@direction, @judge) catch complaint {
     Complaints.add(complaint)
     @has_complained = true
     @complaints = proof_only(@complaints + [complaint])
@@ -100,9 +104,11 @@ fn Printer.handle(edit self, entry: Entry) {
     return
   }
 
-  proof one_more(@form, @style, earlier, @output, excerpt, text)
+  proof one_more(@direction, earlier, @output, excerpt, text)
   prove identical(convertible(@form, @judge, @handled), earlier + [excerpt])
-  if @has_printed and @form == :labels { Stdout.write("\n") }  // A blank line separates records.
+
+  // A blank line separates records.
+  if @has_printed and @direction is :to_records { Stdout.write("\n") }
   Stdout.write("{text}\n")
   @has_printed = true
   @output = proof_only(@output + gap(@form, @output) + text + "\n")
@@ -167,32 +173,34 @@ proof fn sorts_one_more(form: Form, judge: Judge, entries: [Excerpt], entry: Exc
 }
 
 proof fn one_more(
-  form: Form,
-  style: Style,
+  direction: Direction,
   converted: [Excerpt],
   output: [u8],
   entry: Excerpt,
   text: [u8],
 ) {
-  require is_printout(form, converted, output), is_converted(form, style, entry.lines, text)
+  require is_printout(direction.input_form(), converted, output)
+  require is_converted(direction, entry.lines, text)
 
+  spec form = direction.input_form()
   spec longer = output + gap(form, output) + text + "\n"
   claim is_printout(form, converted + [entry], longer)
 
   prove every lot: Lot {
-    if says(form, entry.lines, lot) and text == lines_of(other(form), style, lot).join("\n") {
+    if says(form, entry.lines, lot) and text == lines_of(direction, lot).join("\n") {
       is_printout(form, converted + [entry], longer)
     }
   } by {
-    adds_its_entry(form, style, output, lot)
-    prove has_same_lot(form, entry.lines, lines_of(other(form), style, lot))
+    adds_its_entry(direction, output, lot)
+    prove has_same_lot(form, entry.lines, lines_of(direction, lot))
   }
 }
 
-proof fn adds_its_entry(form: Form, style: Style, output: [u8], lot: Lot) {
+proof fn adds_its_entry(direction: Direction, output: [u8], lot: Lot) {
   require output == "" or output.ends_with("\n"), not output.starts_with(byte_order_mark)
 
-  spec lines = lines_of(other(form), style, lot)
+  spec form = direction.input_form()
+  spec lines = lines_of(direction, lot)
   spec longer = output + gap(form, output) + lines.join("\n") + "\n"
   spec before = entries_in(other(form), output.line_list())
   spec after = entries_in(other(form), longer.line_list())
@@ -201,10 +209,14 @@ proof fn adds_its_entry(form: Form, style: Style, output: [u8], lot: Lot) {
     and after[before.size].lines == lines
   claim says(other(form), lines, lot) and not longer.starts_with(byte_order_mark)
 
-  label.says_itself(lot, style)
-  record.says_itself(lot)
-  label.is_one_line(lot, style)
-  record.is_whole_lines(lot)
+  if direction is :to_labels(style) {
+    label.says_itself(lot, style)
+    label.is_one_line(lot, style)
+  } else {
+    record.says_itself(lot)
+    record.is_whole_lines(lot)
+  }
+
   lines_split_back(lines)
   lines_append(output, gap(form, output))
   lines_append(output + gap(form, output), lines.join("\n") + "\n")

@@ -13,14 +13,14 @@ type Lots = List<Lot> where 1 <= it.size <= 3
 
 test "lost output stops the run before it waits for more input" (
   lots: Lots,
-  form: Form,
+  direction: Direction,
   bytes_of_next_line: u8,
 ) with Complaints = Ignored {}, Stdin = FakeStdin.new(""), Stdout = FakeStdout { lost: true } {
   for generated in lots {
     unclaimed = Lot { ..generated, is_claimed_pure: false }
-    Stdin.input.extend(match form {
-      :labels => "{label.write(unclaimed)}\n"
-      :records => "{record.write(unclaimed).join("\n")}\n\n"
+    Stdin.input.extend(match direction {
+      :to_records => "{label.write(unclaimed)}\n"
+      :to_labels(_) => "{record.write(unclaimed).join("\n")}\n\n"
     })
   }
 
@@ -29,7 +29,7 @@ test "lost output stops the run before it waits for more input" (
   Stdin.after(1h, "\n")
   judge = Judge.new(Table { crops: Map() }, Register.empty())
   start = Clock.monotonic()
-  expect convert_all(form, judge, io.stdin()) fails io.Error { path: "standard output", .. }
+  expect convert_all(direction, judge, io.stdin()) fails io.Error { path: "standard output", .. }
 
   expect Clock.monotonic() - start < 1m
 }
