@@ -117,7 +117,7 @@ fn descent_flaws(register: Register, upheld: Set<Text>, lot: Lot) -> List<Flaw> 
 
 fn is_doubtful(variety: Str) -> Bool { variety.has('?') or match_key(variety) == "unknown" }
 
-fn lacks_of(
+inline fn lacks_of(
   register: Register,
   upheld: Set<Text>,
   lot: Lot,

@@ -8,7 +8,9 @@
 // as in "+=", which stands for the lot's own variety.
 import ./distance { Distance, compact_text, spells, spells_itself }
 import ./lineage { Lineage, listing, lists, lists_itself, lists_just_one, write_parents }
-import ./lot { BadField, Field, Lot, Name, Source, SourceName, ditto, is_ditto, looks_like_ditto }
+import ./lot {
+  BadField, Field, Lot, Name, Source, SourceName, ditto, is_ditto, layout, looks_like_ditto,
+}
 import ./separated {
   is_in_a_part, is_not_trimmed_off, is_item, is_line, joins_into_item, joins_no_longer,
   offset_after, parts_around, splits_back, survives_trim, trim_keeps_parts,
@@ -54,31 +56,51 @@ pub fn read(label: Str) -> Lot {
   }
 
   fields = label.split('|').list()
-  if fields.size is not 7 | 9 { fail BadLabel.wrong_field_count(fields.size) }
+  if fields.size != layout(has_lineage(fields)).size {
+    fail BadLabel.wrong_field_count(fields.size)
+  }
+
   read_fields(fields) catch bad { fail BadLabel.bad_field(bad) }
 }
 
-fn read_fields(fields: [Str]) -> Lot {
-  require fields.size is 7 | 9
+inline fn read_fields(fields: [Str]) -> Lot {
+  require fields.size == layout(has_lineage(fields)).size
 
-  pollen_at = fields.size - 4
-  crop = lot.read_name(fields[0].trim(), :crop)
-  variety = lot.read_name(fields[1].trim(), :variety)
+  claim if succeeds { says_fields(fields, result) }
+  claim every meant: Lot {
+    if says_fields(fields, meant) { succeeds and result == meant }
+  }
+
+  crop = lot.read_name(text_of(fields, :crop), :crop)
+  variety = lot.read_name(text_of(fields, :variety), :variety)
+  year = lot.read_year(text_of(fields, :year))
+  lineage = read_lineage(fields)
+  pollen = read_pollen(text_of(fields, :pollen), variety)
+
+  // So building the lot can't panic.
+  prove not lot.has_source_named_like_ditto(pollen, variety)
 
   Lot {
     crop,
     variety,
-    year: lot.read_year(fields[2].trim()),
-    lineage: if fields.size == 9 {
-      Lineage.read(fields[3].trim(), fields[4].trim(), :on_label)
-    } else {
-      none
-    },
-    pollen: read_pollen(fields[pollen_at].trim(), variety),
-    method: lot.read_name(fields[pollen_at + 1].trim(), :method),
-    distance: read_distance(fields[pollen_at + 2].trim()),
-    is_claimed_pure: read_purity(fields[pollen_at + 3].trim()),
+    year,
+    lineage,
+    pollen,
+    method: lot.read_name(text_of(fields, :method), :method),
+    distance: read_distance(text_of(fields, :distance)),
+    is_claimed_pure: read_purity(text_of(fields, :purity)),
   }
+}
+
+fn has_lineage(fields: [Str]) -> Bool { fields.size == Field.all.size }
+
+inline fn text_of(fields: [Str], field: Field) -> Str {
+  fields[field.position(has_lineage(fields))].trim()
+}
+
+fn read_lineage(fields: [Str]) -> Lineage? {
+  if not has_lineage(fields) { return none }
+  Lineage.read(text_of(fields, :number), text_of(fields, :parents), :on_label)
 }
 
 fn write_pollen(lot: Lot, style: Style) -> Text {
@@ -162,8 +184,9 @@ fn read_purity(text: Str) -> Bool {
 
 // ## What a handwritten label says, for the proofs
 
-pub spec fn says(label: [u8], lot: Lot) -> Bool {
-  fields = label.parts('|')
+pub spec fn says(label: [u8], lot: Lot) -> Bool { says_fields(label.parts('|'), lot) }
+
+spec fn says_fields(fields: [[u8]], lot: Lot) -> Bool {
   at = pollen_position(lot)
   fields.size == at + 4
     and fields[0].trim() == lot.crop

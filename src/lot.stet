@@ -144,9 +144,20 @@ pub table Field | heading: Str {
   purity        | "Purity"
 }
 
-// Where this field comes, from 0. A lot with no lineage leaves out its number and its parents.
-pub fn Field.position(self, has_lineage: Bool) -> Size {
-  if has_lineage or Int(self) <= Int(Field.year) { Int(self) } else { Int(self) - 2 }
+const fields_without_lineage = Field.all.filter(field => field is not :number | :parents)
+
+// The fields of a label or a record, in order.
+pub fn layout(has_lineage: Bool) -> [Field] {
+  if has_lineage { Field.all } else { fields_without_lineage }
+}
+
+// This is worked out when the program is built, which saves a search for each field of each label.
+const positions_without_lineage = Field.all.map(field => fields_without_lineage.find(field))
+
+// Where this field comes in the layout, from 0.
+pub inline fn Field.position(self, has_lineage: Bool) -> Size {
+  if has_lineage { return Int(self) }
+  positions_without_lineage[Int(self)] else panic("only a lot with a lineage has this field")
 }
 
 // What's wrong with the text of one field.

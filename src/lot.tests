@@ -125,3 +125,8 @@ test "a name is the ditto mark exactly when it matches =" {
     }
   }
 }
+
+test "a field's position is its place in the layout" {
+  has_lineage = each(false, true)
+  for at, field in layout(has_lineage) { expect field.position(has_lineage) == at }
+}

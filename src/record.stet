@@ -14,7 +14,7 @@
 // Lot and Parents may be left out, but only together.
 import ./distance { Distance, readable_text, spells, spells_itself }
 import ./lineage { Lineage, listing, lists, lists_itself, write_parents }
-import ./lot { BadField, Field, Lot, Source, SourceName, has_no_word }
+import ./lot { BadField, Field, Lot, Source, SourceName, has_no_word, layout }
 import ./separated {
   is_item, is_line, is_trimmed, joins_into_item, offset_after, splits_back, survives_trim,
   trims_back,
@@ -26,22 +26,7 @@ pub type BadLayout = unknown_heading(at: Size) | repeated(at: Size, field: Field
 pub fn write(lot: Lot) -> List<Text> {
   claim is_record_of(result, lot) and result == record_lines(lot)
 
-  var lines: List<Text> = [
-    write_line(:crop, lot.crop),
-    write_line(:variety, lot.variety),
-    write_line(:year, "{lot.year}"),
-    write_line(:pollen, write_pollen(lot.pollen)),
-    write_line(:method, lot.method),
-    write_line(:distance, write_distance(lot.distance)),
-    write_line(:purity, if lot.is_claimed_pure { "claimed" } else { "not claimed" }),
-  ]
-
-  if lot.lineage is some(own) {
-    lines.insert(3, write_line(:number, own.number))
-    lines.insert(4, write_line(:parents, write_parents(own.parents, :in_record)))
-  }
-
-  lines
+  layout(has_lineage: lot.lineage is not none).map(field => write_field(lot, field))
 }
 
 // The lines may come in any order.
@@ -93,7 +78,27 @@ pub fn find_line(lines: [Text], field: Field) -> Size? {
   lines.find_where(line => heading_of(line) is some(heading) and is_heading_for(heading, field))
 }
 
-fn write_line(field: Field, value: Str) -> Text {
+fn write_field(lot: Lot, field: Field) -> Text {
+  claim result == line_text(field, value_text(lot, field))
+
+  match field {
+    :crop => write_line(field, lot.crop)
+    :variety => write_line(field, lot.variety)
+    :year => write_line(field, "{lot.year}")
+    :number => write_line(field, lineage_of(lot).number)
+    :parents => write_line(field, write_parents(lineage_of(lot).parents, :in_record))
+    :pollen => write_line(field, write_pollen(lot.pollen))
+    :method => write_line(field, lot.method)
+    :distance => write_line(field, write_distance(lot.distance))
+    :purity => write_line(field, if lot.is_claimed_pure { "claimed" } else { "not claimed" })
+  }
+}
+
+fn lineage_of(lot: Lot) -> read Lineage {
+  lot.lineage else panic("only a lot with a lineage has these lines")
+}
+
+inline fn write_line(field: Field, value: Str) -> Text {
   claim result == line_text(field, value)
 
   "{field.heading}: {value}"
