@@ -162,10 +162,6 @@ fn write_distance(distance: Distance?) -> Text {
 }
 
 fn read_distance(text: Str) -> Distance? {
-  claim every distance: Distance? {
-    if text == distance_text(distance) { succeeds and result == distance }
-  }
-
   claim if succeeds { says_distance(text, result) }
   claim every distance: Distance? {
     if says_distance(text, distance) { succeeds and result == distance }

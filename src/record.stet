@@ -17,14 +17,13 @@ import ./lineage { Lineage, listing, lists, lists_itself, write_parents }
 import ./lot { BadField, Field, Lot, Source, SourceName, has_no_word, layout }
 import ./separated {
   is_item, is_line, is_trimmed, joins_into_item, offset_after, splits_back, survives_trim,
-  trims_back,
 }
 
 // `at` is a line's position in the record, from 0.
 pub type BadLayout = unknown_heading(at: Size) | repeated(at: Size, field: Field) | missing(Field)
 
 pub fn write(lot: Lot) -> List<Text> {
-  claim is_record_of(result, lot) and result == record_lines(lot)
+  claim result == record_lines(lot)
 
   layout(has_lineage: lot.lineage is not none).map(field => write_field(lot, field))
 }
@@ -32,7 +31,7 @@ pub fn write(lot: Lot) -> List<Text> {
 // The lines may come in any order.
 pub fn read(lines: [Text]) -> Lot {
   claim every written: Lot {
-    if is_record_of(lines, written) { succeeds and result == written }
+    if lines == record_lines(written) { succeeds and result == written }
   }
 
   // However it's spaced or ordered, a record is read as just what it says, or else it's malformed.
@@ -45,7 +44,7 @@ pub fn read(lines: [Text]) -> Lot {
   claim if fails BadLayout(problem) { points_into(lines, problem) }
 
   prove every written: Lot {
-    if is_record_of(lines, written) { says(lines, written) }
+    if lines == record_lines(written) { says(lines, written) }
   } by {
     says_itself(written)
   }
@@ -158,16 +157,10 @@ pub fn write_pollen(pollen: [Source]) -> Text {
 }
 
 fn read_pollen(text: Str) -> List<Source> {
-  claim every pollen: List<Source> {
-    if text == pollen_text(pollen) { succeeds and result == pollen }
-  }
-
   claim if succeeds { says_pollen(text, result) }
   claim every pollen: List<Source> {
     if says_pollen(text, pollen) { succeeds and result == pollen }
   }
-
-  prove every pollen: List<Source> { has_its_sources(pollen) } by { splits_into_sources(pollen) }
 
   if text == "none recorded" { return [] }
   text.split(',').list().map(item => read_source(item.trim()))
@@ -184,10 +177,6 @@ fn write_source(source: Source) -> Text {
 }
 
 fn read_source(text: Str) -> Source {
-  claim every source: Source {
-    if text == source_text(source) { succeeds and result == source }
-  }
-
   claim if succeeds { says_source(text, result) }
   claim every source: Source {
     if says_source(text, source) { succeeds and result == source }
@@ -208,10 +197,6 @@ fn write_distance(distance: Distance?) -> Text {
 }
 
 fn read_distance(text: Str) -> Distance? {
-  claim every distance: Distance? {
-    if text == distance_text(distance) { succeeds and result == distance }
-  }
-
   claim if succeeds { says_distance(text, result) }
   claim every distance: Distance? {
     if says_distance(text, distance) { succeeds and result == distance }
@@ -336,11 +321,6 @@ pub proof fn never_merges(first: [u8], gap: [u8], second: [u8], a: Source, b: So
 
 // Reading a record gives back the lot that it was written from, with every source as it was.
 pub proof fn reads_back(lot: Lot) { claim read(write(lot)) == lot }
-
-pub spec fn is_record_of(lines: [Text], lot: Lot) -> Bool {
-  lines.size == fields_of(lot).size
-    and every at, field in fields_of(lot) { lines[at] == line_text(field, value_text(lot, field)) }
-}
 
 pub spec fn record_lines(lot: Lot) -> [[u8]] {
   fields_of(lot).map(field => line_text(field, value_text(lot, field)))
