@@ -63,8 +63,6 @@ None.
 - A lot doesn't remember which of its sources were ditto marks, or what was beside them.
 - A harvest year is four digits, from 1000 to 9999, and isn't compared with today's date.
 - A distance keeps its unit and its value, but not leading zeros.
-- Labels have no length limit and no check character, so that they can be written by hand. A typo
-  that leaves a label well formed goes unnoticed.
 
 ### Claims and refusals
 - A lot with no recorded pollen source may be called pure. "None recorded" isn't the same as

@@ -1,23 +1,30 @@
 # seedlabel
 
-Turns seed packet labels into readable records, and back. Doubts about pollen stay as they were
-recorded, and a purity claim that the growing record or the parent lots don't support is refused.
+seedlabel is a command for the volunteers at a seed library. It turns the one-line **label** on a
+seed packet into a readable **record**, and back again. Any doubt about where the pollen came from
+stays just as it was recorded.
+
+Each label describes a **lot**, which is one batch of saved seed. It may claim that the lot is
+**pure**, which means that it hasn't crossed with another variety. seedlabel refuses that claim
+unless the way the lot was grown supports it, and says what was lacking. It judges by two files that
+you supply:
+
+- The **table** says which ways of keeping stray pollen out are enough for each crop, such as bagging
+  the flowers or planting far apart. Every command needs it.
+- The **register** lists the labels of the library's lots. It's where seedlabel looks up a lot's
+  **parents**, the lots that were sown to grow it. You can begin without one.
+
+## From label to record and back
+
+Build the program in this folder, and give `read` a label. This squash had pollen from its own
+variety (`+`), possibly from Acorn (`?`), and from a source that nobody knows (`??`). It grew 200 m
+from other varieties, and makes no claim to be pure (`-`).
 
     stet build -o tmp/seedlabel
 
-    tmp/seedlabel read --table TABLE [FILE]     # labels, one to a line, into records
-    tmp/seedlabel write --table TABLE [FILE]    # records, with blank lines between, into labels
-    tmp/seedlabel write --table TABLE --short [FILE]    # the same, with ditto marks
-    tmp/seedlabel trace --table TABLE --register FILE NUMBER    # a lot and its ancestors
-
-With no FILE, `read` and `write` take standard input, and both look up parent lots in an optional
-`--register FILE`. A lot that's malformed or refused is reported on standard error and left out, and
-the rest are converted. They exit with 0 if every lot was converted, 1 if any wasn't, and 2 for a bad
-table, register, file or command line. For every command, giving `--table` (or `-t`) or `--register`
-twice is a bad command line.
-
     $ echo 'squash|Delicata|2026|+Delicata,?Acorn,??|distance|200m|-' |
-        tmp/seedlabel read --table examples/isolation.csv
+        tmp/seedlabel read --table examples/isolation.csv > tmp/record.txt
+    $ cat tmp/record.txt
     Crop: squash
     Variety: Delicata
     Harvest year: 2026
@@ -27,6 +34,34 @@ twice is a bad command line.
     Purity: not claimed
 
 Give that record to `write`, and the label comes back.
+
+    $ tmp/seedlabel write --table examples/isolation.csv tmp/record.txt
+    squash|Delicata|2026|+Delicata,?Acorn,??|distance|200m|-
+
+If a lot like that does claim to be pure, it's refused.
+
+    $ echo 'squash|Delicata|2026|?Acorn|distance|200m|pure' |
+        tmp/seedlabel read --table examples/isolation.csv
+    stdin:1: purity claim refused for squash "Delicata", 2026
+      - "distance" needs at least 800 m, but the lot had 200 m
+      - "Acorn" is a possible pollen source, and another variety
+
+## The commands
+
+    seedlabel read --table TABLE [--register FILE] [FILE]
+    seedlabel write --table TABLE [--register FILE] [--short] [FILE]
+    seedlabel trace --table TABLE --register FILE NUMBER
+
+`read` takes labels, one to a line, and `write` takes records with blank lines between them. With no
+FILE, both take standard input. A lot that's malformed or refused is reported on standard error and
+left out, and the rest are converted. They exit with 0 if every lot was converted, and with 1 if any
+wasn't.
+
+`trace` lists a lot of the register and its ancestors. It exits with 1 if any of them is missing, and
+otherwise with 0.
+
+Every command exits with 2 for a bad table, register, file or command line. Giving `--table` (or
+`-t`) or `--register` twice is a bad command line.
 
 ## Labels and records
 
@@ -47,26 +82,24 @@ both a number and parents, or neither. All the rest are required.
 | Distance, in whole meters or feet | `800m`, `50ft` or `-` | `Distance: 800 m`, `50 ft` or `not recorded` |
 | Purity | `pure` or `-` | `Purity: claimed` or `not claimed` |
 
-A number is ASCII letters, digits and `-`, and doesn't begin with `-`. Numbers match whatever their
-capitals. A lot can't name itself as a parent, or one parent twice. Two parents that lose the comma
-between them, as in `26-126-2`, are read as one number. That only shows as a parent that's not in the
-register, and not at all if some lot does have that number.
+A lot's number is ASCII letters, digits and `-`, and doesn't begin with `-`. Numbers match whatever
+their capitals. A lot can't name itself as a parent, or one parent twice.
 
 A distance may have one space before its unit, on a label, in a record or in the table. It may be of
 any kind (Unicode's category Zs), such as a no-break space, but not a tab. A distance is always
 written back as `800m` on a label, and as `800 m` with a plain space in a record.
 
-A name can't be blank, or contain `|` or control characters. A source's name can't contain `,`, `;`,
-`?`, `+`, another keyboard's form of those such as `？`, `known` or `possible` either, so that a lost
-comma or a misplaced doubt is noticed (NOTES.md has the exceptions). It can't be just `-`, or a
-worn `?-` would say that none was recorded.
+The name of a crop, a variety, a method or a source can't be blank, or contain `|` or control
+characters. Names match whatever their capitals, the kind or number of spaces between their words,
+and any characters that can't be seen.
 
-Nor can a source be named just "unknown", in any spelling that matches it, whether or not the lot
-claims purity. Write `??` on a label, or `unknown` in a record. A variety may be called "Unknown",
-and a source "Unknown Red".
-
-Only the notation's own marks and words record a doubt. One in other words stays part of the name,
-so `known Acorn (maybe)` is a known source called "Acorn (maybe)".
+A source's name has three more rules, so that a slip can't hide a doubt:
+- It can't contain `,`, `;`, `?`, `+`, another keyboard's form of those such as `？`, `known` or
+  `possible`, since that's how a lost comma or a misplaced doubt looks. NOTES.md has the exceptions.
+- It can't be just `-`, or a worn `?-` would say that none was recorded.
+- It can't be just "unknown", in any spelling that matches it, whether or not the lot claims purity.
+  Write `??` on a label, or `unknown` in a record. A variety may be called "Unknown", and a source
+  "Unknown Red".
 
 A malformed label is shown with the first faulty field underlined:
 
@@ -112,125 +145,160 @@ Blank lines and empty rows are passed over, even before the header. An empty row
 three cells with nothing in them but plain spaces and tabs, quoted or not. A row that's only partly
 empty spoils the table.
 
-A purity claim needs a row for the lot's crop and method, at least that row's distance, and no
-pollen source that's unknown or of another variety, however good the isolation. Names match whatever
-their capitals, the kind or number of spaces between their words, and any characters that can't be
-seen.
-
-    $ echo 'squash|Delicata|2026|?Acorn|distance|200m|pure' |
-        tmp/seedlabel read --table examples/isolation.csv
-    stdin:1: purity claim refused for squash "Delicata", 2026
-      - "distance" needs at least 800 m, but the lot had 200 m
-      - "Acorn" is a possible pollen source, and another variety
+A purity claim needs a row for the lot's crop and method, and at least that row's distance. However
+good the isolation, it also needs every pollen source to be the lot's own variety, so an unknown one
+rules it out.
 
 ## The register
 
 The register is a file of the library's labels, one to a line, in any order. Parents are looked up
 there alone, never among the lots being converted, and without `--register` it's empty. Blank lines
 and labels without a number are passed over. A malformed label, two lots with one number, or a lot
-that's its own ancestor spoils it, and then nothing is printed.
+that's its own ancestor spoils it, and then nothing is converted or traced.
 
-A purity claim also needs each parent to be in the register, to have the same crop and variety, to
-have been harvested in the same year or earlier, and to make a claim that stands by these same rules.
-A lot can't be pure with two or more parents if its variety matches "unknown", or has a plain `?`
-anywhere in it, as "Delicata?" does. Other words and marks, such as "Unknown variety" or `？`, are
-ordinary names, so lots with those can be pooled and still be called pure. A claim needs no recorded
-parents, and a lot with no claim converts whatever its parents are.
+A purity claim needs each parent to be in the register, to have the same crop and variety, to have
+been harvested in the same year or earlier, and to make a claim that stands by these same rules. A
+claim needs no recorded parents. It can't have two or more if the variety is doubtful, which means
+that it matches "unknown", or has a plain `?` anywhere in it, as "Delicata?" does.
 
     $ echo 'squash|Delicata|2028|28-1|27-1|-|hand pollination|-|pure' |
         tmp/seedlabel read --table examples/isolation.csv --register examples/register.txt
     stdin:1: purity claim refused for squash "Delicata", 2028
       - parent 27-1 claims purity, but that claim is refused
 
-`trace` shows why. It prints a lot, then its parents, then theirs, each just once. It exits with 1 if
-any of them is missing, and otherwise with 0.
+A trace shows which lot was refused. It prints a lot, then its parents, then theirs, each just once.
 
     $ tmp/seedlabel trace --table examples/isolation.csv --register examples/register.txt 27-1
     27-1: Delicata squash, 2027; parents: 26-1, 26-2; pollen: none recorded; purity: refused
     26-1: Delicata squash, 2026; parents: none recorded; pollen: possible Acorn, unknown; purity: not claimed
     26-2: not in the register
 
-If a lot claims purity and its own number is in the register, the registered label has to have the
-same crop, variety and year, and a claim that stands.
+To get the reasons, give that lot's label to `read`.
+
+    $ grep -F '|2027|27-1|' examples/register.txt |
+        tmp/seedlabel read --table examples/isolation.csv --register examples/register.txt
+    stdin:1: purity claim refused for squash "Delicata", 2027
+      - parent 26-1 doesn't claim purity
+      - parent 26-2 is not in the register
+      - lot 27-1 in the register claims purity, but that claim is refused
+
+That last line comes from a rule against relabeling. If a lot claims purity and its own number is in
+the register, the registered label has to have the same crop, variety and year, and a claim that
+stands. So 26-1 can't become pure by leaving its doubts off a new label:
 
     $ echo 'squash|Delicata|2026|26-1|-|-|hand pollination|-|pure' |
         tmp/seedlabel read --table examples/isolation.csv --register examples/register.txt
     stdin:1: purity claim refused for squash "Delicata", 2026
       - lot 26-1 in the register doesn't claim purity
 
-Nothing else is compared, so the two labels may differ in their parents, pollen, method and distance.
-A lot with no claim converts whatever the register says of it. And a lot that's relabeled with a new
-number, or with none, isn't recognized.
+A lot with no claim converts whatever the register says of it or its parents.
 
-## What's proved, and what's tested
+## Limits
 
-Proved, for every input, table and register:
-- **Reading.** A label or a record is accepted exactly when it follows the notation. Spaces around
-  fields and sources don't matter, nor do the order of a record's lines and its headings' capitals.
-  It's read as just what it says: one source for each that's written, as certain as it's marked and
-  in the same order, its number and parents as they're written, and a purity claim only if it makes
-  one. A ditto mark is read as the label's own variety, in the same spelling. A label's pollen that
-  has a plain `?` anywhere in it is never read as all known.
-- **A lost comma between sources.** Two sources on a label never pass for one. Nor do two in a
-  record, if there's still a space between them.
-- **A lost `?`.** A good label that loses any one `?` from its pollen is malformed.
-- **Converting.** A label or a record, as this program writes it, reads back as exactly the same
-  lot, with or without `--short`. So no number of conversions changes a lot.
-- **`--short`.** A short label has `=` for just those sources that are spelled exactly like its
-  variety, and never has more bytes than the full one. The same records are converted either way,
-  and one that's refused or breaks the notation gets the same complaint.
-- **The table.** A file is accepted exactly when it's CSV that, without its empty rows, has the right
-  header, good rows, and no crop and method twice. A lot's isolation is enough exactly when one of
-  those rows says so. Feet and meters are compared exactly.
-- **Purity.** In both directions, a well-formed lot is refused exactly when it claims purity without
-  the support described above, from the table, its own pollen, its parents and its own label in the
-  register.
-- **Relabeling.** A lot whose number is in the register is only called pure if the registered label
-  would be too, and has the same crop, variety and year.
-- **Descent.** Every lot that a pure lot descends from, however far back, is in the register and is
-  itself pure, of the same crop and variety, and harvested no later. This goes by the parents that
-  the lot itself names, which aren't compared with those on the register's label of its number.
-- **The register.** One that's accepted has no malformed label and no lot that's its own ancestor.
-  It holds every numbered lot of its lines, and no other. If it's still accepted with its lines in
-  another order, every claim gets the same verdict, and each parent lacks the same things.
-- **A trace.** It prints a line for the lot, then one for each ancestor, just once, and nothing
-  else. A line ends with the pollen as the lot's record spells it and the verdict that converting
-  the lot would get, or else says that it's not in the register. The exit code is 0 only if none is
-  missing and no output was lost.
-- **"Unknown".** No known or possible source has a name that matches "unknown". So a lot whose
-  variety is "Unknown" is never pure if it lists any source.
-- **Reasons.** Each reason that's found for a refusal is true. They include the lack of isolation,
-  if there is one, every source that stands against the claim, and everything that each parent, or
-  the lot's own label in the register, lacks. That the message you see gives each of them, and gives
-  it rightly, is only tested.
-- **A whole conversion.** Only a rejected table or register, or a failure to read or write, stops it
-  early. Otherwise each lot is either printed or complained of, once and in order. A complaint names
-  one of that lot's own lines. What's printed splits back into the same lots, and nothing else. The
-  exit code is 0 exactly when every lot was converted and no output was lost.
+You can lose lots, or miss a mistake:
+- Piping a register through `read` and `write` drops the lots whose claims are refused, and the
+  pipeline may still exit with 0. Look at standard error before you replace a register that way.
+- Labels have no length limit and no check character, so that they can be written by hand. A typo
+  that leaves a label well formed goes unnoticed.
+- Two parents that lose the comma between them, as in `26-126-2`, are read as one number. That only
+  shows as a parent that's not in the register, and not at all if some lot does have that number.
+- Only the notation's own marks and words record a doubt. One in other words stays part of the name,
+  so `known Acorn (maybe)` is a known source called "Acorn (maybe)".
 
-The proofs begin once the files have been split into lines, or the table into cells. They cover
-what goes to standard output, and which lots are complained of, but not what appears on standard
-error. They don't rule out a crash, or running out of memory.
+Some lots that you might doubt can still be called pure:
+- A doubtful variety, such as "Delicata?", may be called pure with one parent or none.
+- A variety with other words or marks of doubt, such as "Unknown variety" or `？`, is an ordinary
+  name, so it may be called pure even with several parents.
+- A lot that's relabeled with a new number, or with none, isn't recognized. One that keeps its number
+  may differ from its registered label in its parents, pollen, method and distance.
 
-Only tested:
-- Which names and numbers are allowed, which count as the same, and which names are the ditto mark.
-  Every rule above relies on the program's own test for those. So it's only tested that spaces and
+Some names aren't treated as you'd expect:
+- Turkish dotted and dotless capitals don't match their small letters, so "KIRMIZI" isn't "Kırmızı".
+  Nor does a straight apostrophe match a curly one.
+- Rare marks such as `‽`, and the blank Braille cell (U+2800), are ordinary characters in a name.
+- A refusal lists the table's methods as they're matched, so "Großer Abstand" appears as "grosser
+  abstand".
+
+## What's proved, and what's only tested
+
+A proved rule holds for every input, table and register, while a tested one has only been tried on
+some. `stet prove --thorough` checks the proofs, and `stet test --thorough --scripts` runs the tests.
+
+The two main promises are proved. **No number of conversions changes a lot, and a well-formed lot is
+refused exactly when it claims purity without the support described above.**
+
+All of the proofs stop short in the same ways:
+- They begin once the files have been split into lines, or the table into cells.
+- They cover standard output, and which lots are complained of, but not what's on standard error.
+- They don't rule out a crash, or running out of memory.
+- They rely on the program to say which names and numbers are allowed, which count as the same, and
+  which names are the ditto mark. Those are only tested. So it's only tested that spaces and
   invisible characters never decide a claim, or disguise "unknown" or `=`.
-- How a list of parents is spaced or says "none", and which heading goes with which field.
-- That every line of the register's file is taken in, that a good register is always accepted, and
-  that the same label twice spoils one.
-- That a trace gives a registered lot's number, variety, crop, year and parents rightly.
-- The order of a trace's ancestors, and of a refusal's lines about the register. So it's only tested
-  that reordering a register leaves a trace as it was.
-- Speed, with 100,000 lots in one line of descent, and pooled in every generation.
-- That a record is malformed if it loses both the comma and the space between two sources. It isn't
-  if the joined words spell "Unknown" or "Impossible", or a name that begins with "unknown".
-- That a run stops soon after its output is lost.
-- That `--short` on the command line is what chooses short labels, and that it leaves the whole of
-  standard error as it was.
-- The command line, opening the right files, line endings, a file's byte-order mark, and the
-  difference between exit codes 1 and 2.
-- The wording of messages, that a complaint carries the right message to standard error, and which
-  field or line of a malformed lot, table or register is pointed at.
 
-Checked on every call: a label is converted from exactly one line, and a record from at least one.
+### Labels and records
+
+These are proved:
+- A label or a record is accepted exactly when it follows the notation, and is read as just what it
+  says. Its sources keep their order and their certainty.
+- What the program writes reads back as exactly the same lot, with or without `--short`.
+- A label's pollen that has a plain `?` in it is never read as all known. A good label that loses any
+  one `?` from its pollen is malformed.
+- Two sources that lose their comma never pass for one on a label. Nor do they in a record, if
+  there's still a space between them.
+- No known or possible source has a name that matches "unknown". So a lot whose variety is "Unknown"
+  is never pure if it lists any source.
+- `--short` puts `=` for just those sources that are spelled exactly like the variety, and never adds
+  bytes. The same records are converted either way, and one that's refused or breaks the notation
+  gets the same complaint.
+
+It's only tested how a list of parents is spaced or says "none", and which heading goes with which
+field. It's also only tested that a record is malformed if two sources lose both their comma and
+their space. It isn't malformed if they then spell "Unknown", "Impossible" or a name that begins with
+"unknown".
+
+### Purity claims
+
+These are proved:
+- A table is accepted exactly when it's CSV that, without its empty rows, has the right header, good
+  rows, and no crop and method twice.
+- A lot's isolation is enough exactly when a row says so. Feet and meters are compared exactly.
+- Every ancestor of a pure lot, going by the parents that the lot itself names, is in the register,
+  is pure, is of the same crop and variety, and was harvested no later.
+- A lot whose number is in the register is only called pure if the registered label would be too, and
+  has the same crop, variety and year.
+- Each reason that's found for a refusal is true. They include any lack of isolation, every source
+  that stands against the claim, and all that each parent or the lot's registered label lacks.
+
+It's only tested that the message you see gives each of those reasons, rightly and in order.
+
+### The register and traces
+
+These are proved:
+- A register that's accepted has no malformed label and no lot that's its own ancestor. It holds
+  every numbered lot of its lines, and no other.
+- If it's still accepted with its lines in another order, every claim gets the same verdict, and each
+  parent lacks the same things.
+- A trace has a line for the lot, then one for each ancestor, just once, and nothing else. Each ends
+  with the lot's recorded pollen and the verdict that converting it would get, or says that it's
+  missing. The exit code is 0 only if none is missing and no output was lost.
+
+It's only tested that every line of the file is taken in, that a good register is always accepted,
+and that the same label twice spoils one. The rest of a trace's line is only tested too, and so is
+the order of its ancestors, including that reordering the register leaves it as it was.
+
+### A whole run
+
+These are proved:
+- Only a rejected table or register, or a failure to read or write, stops a conversion early.
+  Otherwise each lot is either printed, or complained of at one of its own lines, once and in order.
+- What's printed splits back into the same lots, and nothing else.
+- The exit code is 0 exactly when every lot was converted and no output was lost.
+
+Only tests cover the command line, opening the right files, line endings, byte-order marks, and the
+difference between exit codes 1 and 2. The same goes for the wording of messages, which message is
+shown, and which field or line it points at. It's only tested that `--short` is what chooses short
+labels and leaves standard error as it was, and that a run stops soon after its output is lost. Speed
+is tested with 100,000 lots in one line of descent, and with several parents in every generation.
+
+One rule is checked on every call: a label is converted from exactly one line, and a record from at
+least one.
